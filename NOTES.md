@@ -1,0 +1,21 @@
+# Notes
+
+## Open questions
+- **What are "neighboring" movements?** Here, any with no queued press, repeat or release between
+  them. So one finger's movements merge past another's, and the pointer's merge past a scroll. With
+  strict neighbors, two fingers moving together would never merge, and would fill the ring. The
+  price is that a merged scroll has the position of the newest one, so scrolls over two panes
+  during one stall can all land on the second.
+- **Does a refused click keep movements apart?** Here it doesn't. The application never sees that
+  click, and keeping them apart in a full ring would lose the pointer's newest position.
+
+## Rules that must always hold
+1. No key, button or finger sticks: once I let go, a press that was delivered gets its release,
+   however full the queue is.
+2. My clicks land where I made them: no movement or scroll is merged across a press or a release.
+3. Scrolling adds up: a merged scroll is exactly the sum of the scrolls in it.
+4. Events arrive in the order they happened, and none arrives twice.
+5. Nothing vanishes silently: each event is delivered, merged into a later one, or counted in the
+   summary of refusals.
+6. Waving the mouse doesn't cost me a keystroke: nothing is refused for room that merging would free.
+7. Pushing and draining never allocate.

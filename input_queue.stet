@@ -1,0 +1,3 @@
+// A fixed ring for keyboard, pointer and touch events.
+
+pub module
