@@ -1,0 +1,85 @@
+// Packs an event into one, two or three 64-bit words.
+//
+//     header    bits 0-1 size in words, 2-7 kind, 8-15 modifiers, 16-31 id, 32-63 time
+//     position  x and y, in all but a key's events
+//     amount    x and y, only in a scroll
+
+import ./events { Amount, Event, Point }
+
+pub const max_words = 3
+
+// The words beyond `size()` mean nothing, and aren't stored.
+pub data Packed { header: u64, position: u64 = 0, amount: u64 = 0 }
+
+table Kind     | words: u64 {
+  key_down     | 1
+  key_repeat   | 1
+  key_up       | 1
+  button_down  | 2
+  button_up    | 2
+  move         | 2
+  scroll       | 3
+  touch_down   | 2
+  touch_move   | 2
+  touch_up     | 2
+  touch_cancel | 2
+}
+
+// The number of words that the event takes.
+pub fn Packed.size(self) -> Size { Int(@header & 3) }
+
+pub inline fn pack(event: Event) -> Packed {
+  match event.action {
+    :key_down(key) => Packed { header: header(event, :key_down, key) }
+    :key_repeat(key) => Packed { header: header(event, :key_repeat, key) }
+    :key_up(key) => Packed { header: header(event, :key_up, key) }
+    :button_down(button, at) => with_position(header(event, :button_down, button), at)
+    :button_up(button, at) => with_position(header(event, :button_up, button), at)
+    :move(at) => with_position(header(event, :move, 0), at)
+    :touch_down(finger, at) => with_position(header(event, :touch_down, finger), at)
+    :touch_move(finger, at) => with_position(header(event, :touch_move, finger), at)
+    :touch_up(finger, at) => with_position(header(event, :touch_up, finger), at)
+    :touch_cancel(finger, at) => with_position(header(event, :touch_cancel, finger), at)
+    :scroll(at, amount) => Packed {
+      header: header(event, :scroll, 0),
+      position: pair(at.x, at.y),
+      amount: pair(amount.x, amount.y),
+    }
+  }
+}
+
+pub inline fn Packed.unpack(self) -> Event {
+  id = u16.wrap(@header >> 16)
+  at = Point { x: low(@position), y: high(@position) }
+  Event {
+    time: u32(@header >> 32),
+    modifiers: @modifiers(),
+    action: match @kind() {
+      :key_down => :key_down(id)
+      :key_repeat => :key_repeat(id)
+      :key_up => :key_up(id)
+      :button_down => :button_down(u8(id), at)
+      :button_up => :button_up(u8(id), at)
+      :move => :move(at)
+      :touch_down => :touch_down(id, at)
+      :touch_move => :touch_move(id, at)
+      :touch_up => :touch_up(id, at)
+      :touch_cancel => :touch_cancel(id, at)
+      :scroll => :scroll(at, Amount { x: low(@amount), y: high(@amount) })
+    },
+  }
+}
+
+fn Packed.kind(self) -> Kind { Kind.all[u8.wrap(@header) >> 2] }
+fn Packed.modifiers(self) -> u8 { u8.wrap(@header >> 8) }
+
+fn header(event: Event, kind: Kind, id: u16) -> u64 {
+  tag = kind.words | (u64(Int(kind)) << 2)
+  tag | (u64(event.modifiers) << 8) | (u64(id) << 16) | (u64(event.time) << 32)
+}
+
+fn with_position(header: u64, at: Point) -> Packed { Packed { header, position: pair(at.x, at.y) } }
+
+fn pair(x: i32, y: i32) -> u64 { u64(u32.wrap(x)) | (u64(u32.wrap(y)) << 32) }
+fn low(word: u64) -> i32 { i32.wrap(word) }
+fn high(word: u64) -> i32 { i32.wrap(word >> 32) }
