@@ -1,0 +1,53 @@
+// A first-in, first-out ring of packed events.
+
+import ./packing { Packed, max_words }
+
+// An event that starts near the end of the ring runs on into a few spare words, and leaves as many
+// unused at the start. So an event is always in one piece, and its place never affects what fits.
+pub type Ring {
+  words: List<u64>,
+  pub readonly capacity: Size,
+  start: Size = 0,
+  pub readonly used: Size = 0,
+}
+
+// The capacity is in words, as are all the sizes here.
+pub fn Ring.new(capacity: Size) -> Ring {
+  require capacity >= max_words
+
+  Ring { words: List.filled(capacity + max_words - 1, u64(0)), capacity }
+}
+
+pub inline fn Ring.push(edit self, event: Packed) {
+  require event.size() <= @capacity - @used
+
+  @write(@used, event)
+  @used += event.size()
+}
+
+pub inline fn Ring.pop(edit self) -> Packed {
+  require @used > 0
+
+  event = @get(0)
+  @start = @index(event.size())
+  @used -= event.size()
+  event
+}
+
+// Returns the event that begins `offset` words after the oldest one.
+pub inline fn Ring.get(self, offset: Size) -> Packed {
+  at = @index(offset)
+  Packed { header: @words[at], position: @words[at + 1], amount: @words[at + 2] }
+}
+
+inline fn Ring.write(edit self, offset: Size, event: Packed) {
+  at = @index(offset)
+  @words[at] = event.header
+  if event.size() > 1 { @words[at + 1] = event.position }
+  if event.size() > 2 { @words[at + 2] = event.amount }
+}
+
+fn Ring.index(self, offset: Size) -> Size {
+  at = @start + offset
+  if at < @capacity { at } else { at - @capacity }
+}
