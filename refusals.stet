@@ -1,0 +1,31 @@
+import ./events { Action }
+
+// Counts the events that a queue has refused.
+pub data Refusals {
+  presses: Int = 0,  // Of keys, buttons and fingers.
+  repeats: Int = 0,
+  releases: Int = 0,  // Only of what wasn't down, so these never leave anything stuck.
+  moves: Int = 0,     // Of the pointer and fingers.
+  scrolls: Int = 0,
+
+  // The refused scrolls' amounts, added up, in a type that's too wide for them to overflow.
+  scroll_x: i128 = 0,
+  scroll_y: i128 = 0,
+}
+
+// The number of events that were refused.
+pub fn Refusals.total(self) -> Int { @presses + @repeats + @releases + @moves + @scrolls }
+
+pub fn record(edit refusals: Refusals, action: Action) {
+  match action {
+    :key_down(_) | :button_down(_, _) | :touch_down(_, _) => refusals.presses += 1
+    :key_repeat(_) => refusals.repeats += 1
+    :key_up(_) | :button_up(_, _) | :touch_up(_, _) | :touch_cancel(_, _) => refusals.releases += 1
+    :move(_) | :touch_move(_, _) => refusals.moves += 1
+    :scroll(_, amount) => {
+      refusals.scrolls += 1
+      refusals.scroll_x += amount.x
+      refusals.scroll_y += amount.y
+    }
+  }
+}
