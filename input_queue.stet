@@ -3,7 +3,8 @@
 pub module
 
 import ./events
-import ./packing { pack }
+import ./held { Control, Held }
+import ./packing { Packed, pack }
 import ./refusals
 import ./ring { Ring }
 
@@ -23,14 +24,28 @@ const word_bytes = 8
 pub type Capacity = Size where it >= 32 and it % word_bytes == 0
 
 // What became of an event that was pushed.
-pub type Outcome = queued | no_room
+pub type Outcome =
+  | queued
+  | no_room
+  | not_down      // A release, a repeat or a finger's movement, whose press the queue didn't admit.
+  | already_down  // A second press of a button or a finger, with no release between.
 
 pub fn Outcome.is_refused(self) -> Bool { self is not :queued }
 
-pub type Queue { ring: Ring, refused: Refusals = Refusals {} }
+pub type Queue {
+  ring: Ring,
+  held: Held,          // The controls whose press has been admitted, and whose release hasn't come.
+  reserved: Size = 0,  // The words that are kept free for their releases.
+  refused: Refusals = Refusals {},
+}
 
 // Allocates all the memory that the queue will ever use.
-pub fn Queue.new(bytes: Capacity) -> Queue { Queue { ring: Ring.new(bytes / word_bytes) } }
+pub fn Queue.new(bytes: Capacity) -> Queue {
+  words = bytes / word_bytes
+
+  // Each control that's down reserves at least a word, so `held` can't fill before the ring does.
+  Queue { ring: Ring.new(words), held: Held.new(words) }
+}
 
 pub fn Queue.is_empty(self) -> Bool { @ring.used == 0 }
 
@@ -38,14 +53,9 @@ pub fn Queue.is_empty(self) -> Bool { @ring.used == 0 }
 pub fn Queue.push(edit self, event: Event) -> ignorable Outcome {
   claim never allocates
 
-  packed = pack(event)
-  if packed.size() > @ring.capacity - @ring.used {
-    refusals.record(edit @refused, event.action)
-    return :no_room
-  }
-
-  @ring.push(packed)
-  :queued
+  outcome = @admit(event)
+  if outcome.is_refused() { refusals.record(edit @refused, event.action) }
+  outcome
 }
 
 // Replaces the batch's contents with as many of the oldest events as it can hold, and with the
@@ -62,6 +72,51 @@ pub fn Queue.drain(edit self, edit batch: Batch) {
   batch.size = size
   batch.refused = replace(edit @refused, Refusals {})
 }
+
+inline fn Queue.admit(edit self, event: Event) -> Outcome {
+  packed = pack(event)
+  match event.action {
+    :key_down(key) => if @held.has(Control.key(key)) {
+      // Many platforms report a key's automatic repeats as more presses.
+      @append(pack(Event { ..event, action: :key_repeat(key) }))
+    } else {
+      @press(Control.key(key), packed)
+    }
+    :key_repeat(key) => if @held.has(Control.key(key)) { @append(packed) } else { :not_down }
+    :key_up(key) => @release(Control.key(key), packed)
+    :button_down(button, _) => @press(Control.button(button), packed)
+    :button_up(button, _) => @release(Control.button(button), packed)
+    :touch_down(finger, _) => @press(Control.finger(finger), packed)
+    :touch_up(finger, _) | :touch_cancel(finger, _) => @release(Control.finger(finger), packed)
+    :touch_move(finger, _) if not @held.has(Control.finger(finger)) => :not_down
+    :touch_move(_, _) | :move(_) | :scroll(_, _) => @append(packed)
+  }
+}
+
+// A release is always the same size as its press, so that's how much is reserved.
+inline fn Queue.press(edit self, control: Control, event: Packed) -> Outcome {
+  if @held.has(control) { return :already_down }
+  if 2 * event.size() > @room() { return :no_room }
+  @held.add(control)
+  @reserved += event.size()
+  @append(event)
+}
+
+inline fn Queue.release(edit self, control: Control, event: Packed) -> Outcome {
+  if not @held.remove(control) { return :not_down }
+  @reserved -= event.size()
+  @ring.push(event)
+  :queued
+}
+
+inline fn Queue.append(edit self, event: Packed) -> Outcome {
+  if event.size() > @room() { return :no_room }
+  @ring.push(event)
+  :queued
+}
+
+// The words that are neither used nor reserved.
+fn Queue.room(self) -> Int { @ring.capacity - @ring.used - @reserved }
 
 // What a drain fills in. Make one, and use it for every drain.
 pub type Batch { slots: List<Event>, size: Size = 0, pub readonly refused: Refusals = Refusals {} }

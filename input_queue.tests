@@ -48,3 +48,65 @@ test "what doesn't fit is reported, and only once" {
 test "a capacity is a whole number of words, and holds a click" {
   expect Capacity.of(32) == 32 and Capacity.of(24) is none and Capacity.of(36) is none
 }
+
+test "a press is refused unless its release fits too" {
+  var queue = Queue.new(40)
+  queue.send_all([:key_down(1), :key_up(1)])
+  expect queue.send(:button_down(1, at(0))) == :no_room
+  expect queue.send(:touch_down(1, at(0))) == :no_room
+  expect queue.send(:key_down(2)) == :queued
+  expect queue.send(:key_down(3)) == :no_room
+}
+
+test "nothing else can take a release's room, even after its press is drained" {
+  (press, release) = each(
+    (Action.key_down(1), Action.key_up(1)),
+    (Action.button_down(1, at(1)), Action.button_up(1, at(2))),
+    (Action.touch_down(1, at(1)), Action.touch_up(1, at(2))),
+    (Action.touch_down(1, at(1)), Action.touch_cancel(1, at(2))),
+  )
+  var queue = Queue.new(64)
+  queue.send_all([press])
+  if each(false, true) { _ = queue.next_batch() }
+  queue.send(:key_down(2))
+  for _ in 0..20 { queue.send(:key_repeat(2)) }
+  expect queue.send(:key_repeat(2)) == :no_room
+  expect queue.send(release) == :queued
+  expect queue.next_batch().actions().last() == release
+}
+
+test "what follows a refused press is refused too, even when there's room again" {
+  var queue = Queue.new(32)
+  queue.send_all([:button_down(1, at(0)), :button_up(1, at(0))])
+  expect queue.send(:key_down(1)) == :no_room and queue.send(:touch_down(1, at(0))) == :no_room
+  _ = queue.next_batch()
+
+  for action in [Action.key_repeat(1), :key_up(1), :touch_move(1, at(1)), :touch_up(1, at(1))] {
+    expect queue.send(action) == :not_down
+  }
+
+  batch = queue.next_batch()
+  expect batch.events().is_empty()
+  expect batch.refused == Refusals { repeats: 1, releases: 2, moves: 1 }
+}
+
+test "a second press is a repeat for a key, and is refused for a button or a finger" {
+  var queue = Queue.new(256)
+  presses = [Action.key_down(1), :button_down(1, at(0)), :touch_down(1, at(0))]
+  queue.send_all(presses)
+  expect presses.map(press => queue.send(press)) == [:queued, :already_down, :already_down]
+  expect queue.next_batch().actions()[3..] == [:key_repeat(1)]
+}
+
+test "as many keys can be down as the ring has room to release" {
+  var queue = Queue.new(64)
+  for key in 0..7 {
+    queue.send_all([:key_down(u16(key))])
+    _ = queue.next_batch()
+  }
+
+  expect queue.send(:key_down(7)) == :no_room
+  releases = List.filled_by(7, key => Action.key_up(u16(key)))
+  queue.send_all(releases)
+  expect queue.next_batch().actions() == releases
+}
