@@ -2,11 +2,11 @@
 
 pub module
 
+import ./backlog { Backlog }
 import ./events
 import ./held { Control, Held }
 import ./packing { Packed, pack }
 import ./refusals
-import ./ring { Ring }
 
 pub type Event = events.Event
 pub type Action = events.Action
@@ -26,14 +26,15 @@ pub type Capacity = Size where it >= 32 and it % word_bytes == 0
 // What became of an event that was pushed.
 pub type Outcome =
   | queued
+  | merged  // It's queued, as one event with an earlier movement or scroll.
   | no_room
   | not_down      // A release, a repeat or a finger's movement, whose press the queue didn't admit.
   | already_down  // A second press of a button or a finger, with no release between.
 
-pub fn Outcome.is_refused(self) -> Bool { self is not :queued }
+pub fn Outcome.is_refused(self) -> Bool { self is :no_room | :not_down | :already_down }
 
 pub type Queue {
-  ring: Ring,
+  backlog: Backlog,
   held: Held,          // The controls whose press has been admitted, and whose release hasn't come.
   reserved: Size = 0,  // The words that are kept free for their releases.
   refused: Refusals = Refusals {},
@@ -44,10 +45,10 @@ pub fn Queue.new(bytes: Capacity) -> Queue {
   words = bytes / word_bytes
 
   // Each control that's down reserves at least a word, so `held` can't fill before the ring does.
-  Queue { ring: Ring.new(words), held: Held.new(words) }
+  Queue { backlog: Backlog.new(words), held: Held.new(words) }
 }
 
-pub fn Queue.is_empty(self) -> Bool { @ring.used == 0 }
+pub fn Queue.is_empty(self) -> Bool { @backlog.is_empty() }
 
 // Offers the queue an event. You can ignore the outcome, since the next batch counts any refusal.
 pub fn Queue.push(edit self, event: Event) -> ignorable Outcome {
@@ -64,8 +65,8 @@ pub fn Queue.drain(edit self, edit batch: Batch) {
   claim never allocates
 
   var size = 0
-  while size < batch.slots.size and @ring.used > 0 {
-    batch.slots[size] = @ring.pop().unpack()
+  while size < batch.slots.size and not @backlog.is_empty() {
+    batch.slots[size] = @backlog.pop().unpack()
     size += 1
   }
 
@@ -96,27 +97,25 @@ inline fn Queue.admit(edit self, event: Event) -> Outcome {
 // A release is always the same size as its press, so that's how much is reserved.
 inline fn Queue.press(edit self, control: Control, event: Packed) -> Outcome {
   if @held.has(control) { return :already_down }
-  if 2 * event.size() > @room() { return :no_room }
+  if @backlog.add(event, keep_free: @reserved + event.size()) is :no_room { return :no_room }
   @held.add(control)
   @reserved += event.size()
-  @append(event)
+  :queued
 }
 
 inline fn Queue.release(edit self, control: Control, event: Packed) -> Outcome {
   if not @held.remove(control) { return :not_down }
   @reserved -= event.size()
-  @ring.push(event)
-  :queued
+  @append(event)
 }
 
 inline fn Queue.append(edit self, event: Packed) -> Outcome {
-  if event.size() > @room() { return :no_room }
-  @ring.push(event)
-  :queued
+  match @backlog.add(event, keep_free: @reserved) {
+    :queued => :queued
+    :merged => :merged
+    :no_room => :no_room
+  }
 }
-
-// The words that are neither used nor reserved.
-fn Queue.room(self) -> Int { @ring.capacity - @ring.used - @reserved }
 
 // What a drain fills in. Make one, and use it for every drain.
 pub type Batch { slots: List<Event>, size: Size = 0, pub readonly refused: Refusals = Refusals {} }

@@ -110,3 +110,74 @@ test "as many keys can be down as the ring has room to release" {
   queue.send_all(releases)
   expect queue.next_batch().actions() == releases
 }
+
+test "motion keeps its detail until the ring is full, and again once it has been emptied" {
+  var queue = Queue.new(64)
+  for _ in 0..2 {
+    for x in 1..=4 { expect queue.send(:move(at(i32(x)))) == :queued }
+    for x in 5..=9 { expect queue.send(:move(at(i32(x)))) == :merged }
+    expect queue.next_batch().actions() == [:move(at(9))]
+  }
+}
+
+test "a press makes room by merging the motion that's already queued" {
+  var queue = Queue.new(64)
+  queue.send_all([:move(at(1)), :move(at(2)), :move(at(3)), :move(at(4)), :button_down(1, at(4))])
+  expect queue.next_batch().actions() == [:move(at(4)), :button_down(1, at(4))]
+}
+
+test "a drag isn't merged across its press or its release" {
+  var queue = Queue.new(80)
+  for x in 0..=100 { queue.send(:move(at(i32(x)))) }
+  queue.send(:button_down(1, at(100)))
+  for x in 101..=200 { queue.send(:move(at(i32(x)))) }
+  queue.send(:button_up(1, at(200)))
+  for x in 201..=300 { queue.send(:move(at(i32(x)))) }
+
+  expect queue.next_batch().actions() == [
+    :move(at(100)),
+    :button_down(1, at(100)),
+    :move(at(200)),
+    :button_up(1, at(200)),
+    :move(at(300)),
+  ]
+}
+
+test "motions that take turns are merged separately, and keep the order of their newest" {
+  var queue = Queue.new(160)
+  presses = [Action.touch_down(0, at(0)), :touch_down(1, at(0))]
+  queue.send_all(presses)
+  for n in 1..=50 {
+    queue.send_all([:touch_move(0, at(i32(n))), scroll(3), :touch_move(1, at(7)), :move(at(8))])
+  }
+
+  queue.send_all([:touch_move(0, at(51))])
+  actions = queue.next_batch().actions()
+  expect actions[..2] == presses
+  expect actions[2..] == [scroll(150), :touch_move(1, at(7)), :move(at(8)), :touch_move(0, at(51))]
+}
+
+test "scrolls whose sum would overflow stay apart" {
+  (big, small) = each((i32.max_value(), i32(1)), (i32.min_value(), i32(-1)))
+  var queue = Queue.new(48)
+  queue.send_all([scroll(big - small), scroll(small), scroll(small), scroll(small)])
+  expect queue.next_batch().actions() == [scroll(big), scroll(2 * small)]
+}
+
+test "a zoom isn't added to a plain scroll" {
+  var queue = Queue.new(48)
+  for time in 0..10 {
+    queue.push(Event { time: u32(time), action: scroll(1), modifiers: u8(time / 6) })
+  }
+
+  expect queue.next_batch().events()
+    == [Event { time: 5, action: scroll(6) }, Event { time: 9, action: scroll(4), modifiers: 1 }]
+}
+
+test "a scroll that has been drained isn't added to again" {
+  var queue = Queue.new(48)
+  queue.send_all([scroll(1), scroll(2), scroll(3), :move(at(1))])
+  expect queue.next_batch(1).actions() == [scroll(6)]
+  queue.send_all([scroll(4), :move(at(2))])
+  expect queue.next_batch().actions() == [scroll(4), :move(at(2))]
+}

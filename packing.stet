@@ -70,6 +70,24 @@ pub inline fn Packed.unpack(self) -> Event {
   }
 }
 
+// Whether this is a movement or a scroll, which are the events that can be merged.
+pub fn Packed.is_motion(self) -> Bool { @kind() is :move | :touch_move | :scroll }
+
+// Whether both have the same kind and the same id, as two movements of one finger do.
+pub fn Packed.has_same_source(self, other: Packed) -> Bool {
+  ((@header ^ other.header) & 0xffff_00ff) == 0
+}
+
+// Returns one event that stands for two with the same source. Two scrolls have none if their sum
+// doesn't fit, or if their modifiers differ, since scrolling with Ctrl often means zooming.
+pub inline fn merge(older: Packed, newer: Packed) -> Packed? {
+  if newer.kind() is not :scroll { return newer }
+  if older.modifiers() != newer.modifiers() { return none }
+  x = try low(older.amount).checked_add(low(newer.amount))
+  y = try high(older.amount).checked_add(high(newer.amount))
+  Packed { ..newer, amount: pair(x, y) }
+}
+
 fn Packed.kind(self) -> Kind { Kind.all[u8.wrap(@header) >> 2] }
 fn Packed.modifiers(self) -> u8 { u8.wrap(@header >> 8) }
 

@@ -40,6 +40,18 @@ pub inline fn Ring.get(self, offset: Size) -> Packed {
   Packed { header: @words[at], position: @words[at + 1], amount: @words[at + 2] }
 }
 
+// Removes the event at `offset`, closes the gap, and puts one of the same size at the end.
+pub inline fn Ring.replace_at_end(edit self, offset: Size, event: Packed) {
+  var gap = offset
+  while gap + event.size() < @used {
+    next = @get(gap + event.size())
+    @write(gap, next)
+    gap += next.size()
+  }
+
+  @write(gap, event)
+}
+
 inline fn Ring.write(edit self, offset: Size, event: Packed) {
   at = @index(offset)
   @words[at] = event.header
