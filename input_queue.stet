@@ -54,8 +54,12 @@ pub fn Queue.is_empty(self) -> Bool { @backlog.is_empty() }
 pub fn Queue.push(edit self, event: Event) -> ignorable Outcome {
   claim never allocates
 
-  outcome = @admit(event)
-  if outcome.is_refused() { refusals.record(edit @refused, event.action) }
+  // Many platforms report a key's automatic repeats as more presses.
+  var action = event.action
+  if action is :key_down(key) and @held.has(Control.key(key)) { action = :key_repeat(key) }
+
+  outcome = @admit(Event { ..event, action })
+  if outcome.is_refused() { refusals.record(edit @refused, action) }
   outcome
 }
 
@@ -77,12 +81,7 @@ pub fn Queue.drain(edit self, edit batch: Batch) {
 inline fn Queue.admit(edit self, event: Event) -> Outcome {
   packed = pack(event)
   match event.action {
-    :key_down(key) => if @held.has(Control.key(key)) {
-      // Many platforms report a key's automatic repeats as more presses.
-      @append(pack(Event { ..event, action: :key_repeat(key) }))
-    } else {
-      @press(Control.key(key), packed)
-    }
+    :key_down(key) => @press(Control.key(key), packed)
     :key_repeat(key) => if @held.has(Control.key(key)) { @append(packed) } else { :not_down }
     :key_up(key) => @release(Control.key(key), packed)
     :button_down(button, _) => @press(Control.button(button), packed)

@@ -98,6 +98,13 @@ test "a second press is a repeat for a key, and is refused for a button or a fin
   expect queue.next_batch().actions()[3..] == [:key_repeat(1)]
 }
 
+test "a key's second press that doesn't fit is reported as a repeat, and not as a lost press" {
+  var queue = Queue.new(32)
+  queue.send_all([:key_down(1), :key_down(2)])
+  expect queue.send(:key_down(2)) == :no_room
+  expect queue.next_batch().refused == Refusals { repeats: 1 }
+}
+
 test "as many keys can be down as the ring has room to release" {
   var queue = Queue.new(64)
   for key in 0..7 {

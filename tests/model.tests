@@ -1,0 +1,141 @@
+// Compares the queue with a plain version, which keeps whole events in a list.
+
+import input_queue { Action, Amount, Batch, Event, Outcome, Queue, Refusals }
+import ./sessions { Step, Words, control, is_press, is_release, mover, session }
+
+// Events can only be merged if they're in the same group.
+data Entry { event: Event, group: Int }
+
+type PlainQueue {
+  bytes: Int,
+  entries: List<Entry> = [],
+  release_bytes: Map<Text, Int> = Map(),  // For each control that's down.
+  is_merging: Bool = false,
+  refused: List<Action> = [],
+}
+
+fn bytes_of(action: Action) -> Int {
+  match action {
+    :key_down(_) | :key_repeat(_) | :key_up(_) => 8
+    :scroll(_, _) => 24
+    else => 16
+  }
+}
+
+fn combined(older: Event, newer: Event) -> Event? {
+  :scroll(_, a) = older.action else return newer
+  :scroll(at, b) = newer.action else return newer
+  if older.modifiers != newer.modifiers { return none }
+  sum = Amount { x: try i32.of(Int(a.x) + b.x), y: try i32.of(Int(a.y) + b.y) }
+  Event { ..newer, action: :scroll(at, sum) }
+}
+
+fn PlainQueue.append(edit self, event: Event) {
+  var group = Int(0), newest = event
+  if @entries.last() is some(last) {
+    is_neighbor = mover(last.event.action) is not none and mover(event.action) is not none
+    group = if is_neighbor { last.group } else { last.group + 1 }
+  }
+
+  twin = @entries.find_where(e => e.group == group and mover(e.event.action) == mover(event.action))
+  if @is_merging and twin is some(at) {
+    if combined(@entries[at].event, event) is some(both) {
+      _ = @entries.remove(at)
+      newest = both
+    } else {
+      group += 1
+    }
+  }
+
+  @entries.push(Entry { event: newest, group })
+}
+
+// Adds the event to a copy, and keeps the copy if everything in it fits.
+fn PlainQueue.try_adding(edit self, event: Event) -> Outcome {
+  var next = copy self
+  next.append(event)
+  if control(event.action) is some(name) {
+    if is_press(event.action) { next.release_bytes[name] = bytes_of(event.action) }
+    if is_release(event.action) { _ = next.release_bytes.swap_remove(name) }
+  }
+
+  needed = next.entries.sum(e => bytes_of(e.event.action)) + next.release_bytes.values().sum()
+  if needed > @bytes { return :no_room }
+  outcome: Outcome = if next.entries.size > @entries.size { :queued } else { :merged }
+  self = next
+  outcome
+}
+
+fn PlainQueue.push(edit self, event: Event) -> Outcome {
+  if control(event.action) is some(name) {
+    is_down = @release_bytes.has(name)
+    if is_down and event.action is :key_down(key) {
+      return @add(Event { ..event, action: :key_repeat(key) })
+    }
+
+    if is_down == is_press(event.action) {
+      @refused.push(event.action)
+      return if is_down { :already_down } else { :not_down }
+    }
+  }
+
+  @add(event)
+}
+
+fn PlainQueue.add(edit self, event: Event) -> Outcome {
+  var outcome = @try_adding(event)
+  if outcome == :no_room and not @is_merging {
+    @is_merging = true
+    for entry in replace(edit @entries, []) { @append(entry.event) }
+    outcome = @try_adding(event)
+  }
+
+  if outcome == :no_room { @refused.push(event.action) }
+  outcome
+}
+
+fn PlainQueue.drain(edit self, max_events: Size) -> (List<Event>, Refusals) {
+  events = @entries.first_items(max_events).map(entry => entry.event)
+  @entries.remove_range(0, events.size)
+  if @entries.is_empty() { @is_merging = false }
+  (events, summary(replace(edit @refused, [])))
+}
+
+fn summary(refused: [Action]) -> Refusals {
+  amounts = refused.filter_map(a => if a is :scroll(_, amount) { some(amount) } else { none })
+  Refusals {
+    presses: refused.count(is_press),
+    repeats: refused.count(action => action is :key_repeat(_)),
+    releases: refused.count(is_release),
+    moves: refused.count(action => action is :move(_) | :touch_move(_, _)),
+    scrolls: amounts.size,
+    scroll_x: amounts.sum(amount => Int(amount.x)),
+    scroll_y: amounts.sum(amount => Int(amount.y)),
+  }
+}
+
+fn compare(words: Words, steps: [Step]) {
+  var queue = Queue.new(8 * words), plain = PlainQueue { bytes: 8 * words }
+  for step in steps + [:drain(words)] {
+    match step {
+      :push(event) => expect queue.push(event) == plain.push(event)
+      :drain(max_events) => {
+        var batch = Batch.new(max_events)
+        queue.drain(edit batch)
+        (events, refused) = plain.drain(max_events)
+        expect batch.events() == events
+        expect batch.refused == refused
+      }
+    }
+
+    expect queue.is_empty() == plain.entries.is_empty()
+  }
+}
+
+test "the queue agrees with the plain one over a long session" (words: Words, seed: u32) {
+  compare(words, session(seed))
+}
+
+test "the queue agrees with the plain one on any events" (words: Words, events: List<Event>) {
+  compare(words, events.map(event => Step.push(event)))
+}

@@ -1,0 +1,91 @@
+// Makes up long sessions of input. They use few ids, so that presses and releases often match, and
+// they're careless, so that they often don't.
+
+import input_queue { Action, Amount, Event, Point }
+import random { Rng }
+
+pub type Step = push(Event) | drain(Size)
+
+// A ring's size in words. These are small enough to be full much of the time.
+pub type Words = Int where 4 <= it <= 40
+
+// Each event's time is its position in the session, so a test can tell which one it was given.
+pub fn session(seed: u32) -> List<Step> {
+  var rng = random.new(seed), steps = List<Step>()
+  steps_per_drain = [3, 15, 80][rng.below(3)]
+  motion_percent = [30, 70, 95][rng.below(3)]
+  for time in 0..300 {
+    if rng.below(steps_per_drain) == 0 {
+      steps.push(:drain([1, 3, 50][rng.below(3)]))
+    } else {
+      action = if rng.below(100) < motion_percent { motion(edit rng) } else { button(edit rng) }
+      steps.push(:push(Event { time: u32(time), action, modifiers: u8(rng.below(20) / 19) }))
+    }
+  }
+
+  steps
+}
+
+fn motion(edit rng: Rng) -> Action {
+  at = point(edit rng)
+  match rng.below(3) {
+    0 => :move(at)
+    1 => :touch_move(u16(rng.below(3)), at)
+    else => :scroll(at, Amount { x: distance(edit rng), y: distance(edit rng) })
+  }
+}
+
+fn button(edit rng: Rng) -> Action {
+  id = u8(rng.below(3))
+  at = point(edit rng)
+  choices: List<Action> = [
+    :key_down(id),
+    :key_repeat(id),
+    :key_up(id),
+    :button_down(id, at),
+    :button_up(id, at),
+    :touch_down(id, at),
+    :touch_up(id, at),
+    :touch_cancel(id, at),
+  ]
+  choices[rng.below(choices.size)]
+}
+
+fn point(edit rng: Rng) -> Point { Point { x: distance(edit rng), y: distance(edit rng) } }
+
+fn distance(edit rng: Rng) -> i32 {
+  match rng.below(30) {
+    0 => i32.min_value()
+    1 => i32.max_value()
+    else => i32(rng.below(241) - 120)
+  }
+}
+
+// The name of the key, button or finger that an action is about.
+pub fn control(action: Action) -> Text? {
+  match action {
+    :key_down(key) | :key_repeat(key) | :key_up(key) => "key {key}"
+    :button_down(id, _) | :button_up(id, _) => "button {id}"
+    :touch_down(id, _) | :touch_move(id, _) | :touch_up(id, _) | :touch_cancel(id, _) =>
+      "finger {id}"
+    :move(_) | :scroll(_, _) => none
+  }
+}
+
+// What's moving, if the action is a movement or a scroll.
+pub fn mover(action: Action) -> Text? {
+  match action {
+    :move(_) => "pointer"
+    :scroll(_, _) => "wheel"
+    :touch_move(id, _) => "finger {id}"
+    else => none
+  }
+}
+
+pub fn is_press(action: Action) -> Bool {
+  action is :key_down(_) | :button_down(_, _) | :touch_down(_, _)
+}
+
+pub fn is_release(action: Action) -> Bool {
+  action is :key_up(_) | :button_up(_, _) | :touch_up(_, _) | :touch_cancel(_, _)
+}
