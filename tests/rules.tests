@@ -1,0 +1,136 @@
+// Checks the rules in NOTES.md from the application's side, by comparing what was sent with what
+// arrived. Unlike the plain version, these tests know nothing of when or how the queue merges.
+
+import input_queue { Action, Batch, Event, Point, Queue, Refusals }
+import ./sessions { Words, control, is_press, is_release, mover, session }
+
+data Run {
+  admitted: List<Event> = [],
+  refused: List<Event> = [],
+  delivered: List<Event> = [],
+  summaries: List<Refusals> = [],
+}
+
+fn Run.push(edit self, edit queue: Queue, event: Event) {
+  if queue.push(event).is_refused() { @refused.push(event) } else { @admitted.push(event) }
+}
+
+fn Run.drain(edit self, edit queue: Queue, max_events: Size) {
+  var batch = Batch.new(max_events)
+  queue.drain(edit batch)
+  @delivered.extend(batch.events())
+  @summaries.push(batch.refused)
+}
+
+// Plays a session, after which the user lets go of everything and the application catches up.
+fn play(words: Words, seed: u32) -> Run {
+  var queue = Queue.new(8 * words), run = Run {}
+  for step in session(seed) {
+    match step {
+      :push(event) => run.push(edit queue, event)
+      :drain(max_events) => run.drain(edit queue, max_events)
+    }
+  }
+
+  at = Point { x: 0, y: 0 }
+  var time: u32 = 1000
+  for id in [u8(0), 1, 2] {
+    for action in [Action.key_up(id), :button_up(id, at), :touch_up(id, at)] {
+      run.push(edit queue, Event { time, action })
+      time += 1
+    }
+  }
+
+  run.drain(edit queue, words)
+  expect queue.is_empty()
+  run
+}
+
+test "each press gets the user's very next release, and nothing sticks" (words: Words, seed: u32) {
+  run = play(words, seed)
+  releases = (run.admitted + run.refused).filter(e => is_release(e.action)).sorted_by(e => e.time)
+  var due = Map<Text, Event>()
+  for event in run.delivered {
+    name = control(event.action) else continue
+    expect due.has(name) != is_press(event.action)
+    if is_press(event.action) {
+      due[name] = releases.first_where(e => e.time > event.time and control(e.action) == name)
+        else panic("the user lets go of everything")
+    } else if is_release(event.action) {
+      expect due.swap_remove(name) == event
+    }
+  }
+
+  expect due.is_empty()
+}
+
+// What an application knows when it gets a press, a repeat or a release, or runs out of events.
+data View {
+  time: u32?,
+  positions: Map<Text, Point> = Map(),
+  scrolled: Map<u8, (Int, Int)> = Map(),  // For each state of the modifiers.
+}
+
+fn views(events: [Event]) -> List<View> {
+  var view = View { time: none }, seen = List<View>()
+  for event in events {
+    name = mover(event.action) else {
+      seen.push(View { ..view, time: event.time })
+      continue
+    }
+
+    if event.action is :move(at) | :touch_move(_, at) | :scroll(at, _) { view.positions[name] = at }
+    if event.action is :scroll(_, amount) {
+      (x, y) = view.scrolled.get(event.modifiers) else (0, 0)
+      view.scrolled[event.modifiers] = (x + amount.x, y + amount.y)
+    }
+  }
+
+  seen + [view]
+}
+
+test "at each click, positions and scroll totals are as if nothing merged" (
+  words: Words,
+  seed: u32,
+) {
+  run = play(words, seed)
+  expect views(run.delivered) == views(run.admitted)
+}
+
+test "events arrive in order, and at most once" (words: Words, seed: u32) {
+  delivered = play(words, seed).delivered
+  for i in 1..delivered.size { expect delivered[i - 1].time < delivered[i].time }
+}
+
+fn scrolled_down(events: [Event]) -> Int {
+  events.sum(event => if event.action is :scroll(_, amount) { Int(amount.y) } else { 0 })
+}
+
+test "the summaries account for all that didn't arrive" (words: Words, seed: u32) {
+  run = play(words, seed)
+  expect run.summaries.sum(summary => summary.total()) == run.refused.size
+  lost = run.summaries.sum(summary => Int(summary.scroll_y))
+  expect scrolled_down(run.delivered) + lost == scrolled_down(run.admitted + run.refused)
+}
+
+test "no flood of motion costs a keystroke" {
+  // This is just enough for ten fingers to land, move and lift, a move, a scroll and a keystroke.
+  var queue = Queue.new(10 * 48 + 16 + 24 + 16), run = Run {}
+  at = Point { x: 0, y: 0 }
+  for finger in 0..10 {
+    run.push(edit queue, Event { time: 0, action: :touch_down(u16(finger), at) })
+  }
+
+  for n in 0..each(1, 19, 20, 21, 5000) {
+    action: Action = match n % 12 {
+      10 => :move(at)
+      11 => :scroll(at, input_queue.Amount { x: 0, y: 120 })
+      else => :touch_move(u16(n % 12), at)
+    }
+
+    run.push(edit queue, Event { time: 0, action })
+  }
+
+  run.push(edit queue, Event { time: 0, action: :key_down(30) })
+  expect run.refused.is_empty()
+}
