@@ -14,7 +14,7 @@ pub type Backlog {
 
   // While merging, the size of the motion at the ring's end that a new event may be merged with.
   // This run has at most one event from each source.
-  run: Size = 0,
+  run: Int = 0,
 }
 
 pub type Added = queued | merged | no_room
@@ -25,7 +25,7 @@ pub fn Backlog.new(capacity: Size) -> Backlog { Backlog { ring: Ring.new(capacit
 pub fn Backlog.is_empty(self) -> Bool { @ring.used == 0 }
 
 // Adds an event, unless it needs room and would leave fewer than `keep_free` words.
-pub inline fn Backlog.add(edit self, event: Packed, keep_free: Size) -> Added {
+pub inline fn Backlog.add(edit self, event: Packed, keep_free: Int) -> Added {
   if not @is_merging {
     if @fits(event, keep_free) {
       @ring.push(event)
@@ -58,7 +58,7 @@ fn Backlog.start_merging(edit self) {
   }
 }
 
-inline fn Backlog.add_or_merge(edit self, event: Packed, keep_free: Size) -> Added {
+inline fn Backlog.add_or_merge(edit self, event: Packed, keep_free: Int) -> Added {
   var run_after = 0
   if event.is_motion() {
     run_after = @run + event.size()
@@ -80,7 +80,7 @@ inline fn Backlog.add_or_merge(edit self, event: Packed, keep_free: Size) -> Add
 }
 
 // Returns the offset of the run's event from the same source as this one.
-inline fn Backlog.find_in_run(self, event: Packed) -> Size? {
+inline fn Backlog.find_in_run(self, event: Packed) -> Int? {
   var offset = @ring.used - @run
   while offset < @ring.used {
     older = @ring.get(offset)
@@ -91,6 +91,6 @@ inline fn Backlog.find_in_run(self, event: Packed) -> Size? {
   none
 }
 
-fn Backlog.fits(self, event: Packed, keep_free: Size) -> Bool {
+inline fn Backlog.fits(self, event: Packed, keep_free: Int) -> Bool {
   @ring.used + event.size() + keep_free <= @ring.capacity
 }

@@ -15,7 +15,7 @@ pub type Held { controls: List<Control>, size: Size = 0 } where size <= controls
 
 pub fn Held.new(capacity: Size) -> Held { Held { controls: List.filled(capacity, Control.key(0)) } }
 
-pub fn Held.has(self, control: Control) -> Bool { @controls[..@size].has(control) }
+pub inline fn Held.has(self, control: Control) -> Bool { @controls[..@size].has(control) }
 
 // The control mustn't be here already, and there has to be room for it.
 pub fn Held.add(edit self, control: Control) {

@@ -35,8 +35,8 @@ pub fn Outcome.is_refused(self) -> Bool { self is :no_room | :not_down | :alread
 
 pub type Queue {
   backlog: Backlog,
-  held: Held,          // The controls whose press has been admitted, and whose release hasn't come.
-  reserved: Size = 0,  // The words that are kept free for their releases.
+  held: Held,         // The controls whose press has been admitted, and whose release hasn't come.
+  reserved: Int = 0,  // The words that are kept free for their releases.
   refused: Refusals = Refusals {},
 }
 

@@ -71,7 +71,7 @@ pub inline fn Packed.unpack(self) -> Event {
 }
 
 // Whether this is a movement or a scroll, which are the events that can be merged.
-pub fn Packed.is_motion(self) -> Bool { @kind() is :move | :touch_move | :scroll }
+pub inline fn Packed.is_motion(self) -> Bool { @kind() is :move | :touch_move | :scroll }
 
 // Whether both have the same kind and the same id, as two movements of one finger do.
 pub fn Packed.has_same_source(self, other: Packed) -> Bool {
@@ -88,7 +88,7 @@ pub inline fn merge(older: Packed, newer: Packed) -> Packed? {
   Packed { ..newer, amount: pair(x, y) }
 }
 
-fn Packed.kind(self) -> Kind { Kind.all[u8.wrap(@header) >> 2] }
+inline fn Packed.kind(self) -> Kind { Kind.all[u8.wrap(@header) >> 2] }
 fn Packed.modifiers(self) -> u8 { u8.wrap(@header >> 8) }
 
 fn header(event: Event, kind: Kind, id: u16) -> u64 {

@@ -7,8 +7,8 @@ import ./packing { Packed, max_words }
 pub type Ring {
   words: List<u64>,
   pub readonly capacity: Size,
-  start: Size = 0,
-  pub readonly used: Size = 0,
+  start: Int = 0,
+  pub readonly used: Int = 0,
 }
 
 // The capacity is in words, as are all the sizes here.
@@ -35,14 +35,23 @@ pub inline fn Ring.pop(edit self) -> Packed {
 }
 
 // Returns the event that begins `offset` words after the oldest one.
-pub inline fn Ring.get(self, offset: Size) -> Packed {
+pub inline fn Ring.get(self, offset: Int) -> Packed {
   at = @index(offset)
-  Packed { header: @words[at], position: @words[at + 1], amount: @words[at + 2] }
+  words = @words[at..at + max_words]
+  Packed { header: words[0], position: words[1], amount: words[2] }
 }
 
 // Removes the event at `offset`, closes the gap, and puts one of the same size at the end.
-pub inline fn Ring.replace_at_end(edit self, offset: Size, event: Packed) {
+pub inline fn Ring.replace_at_end(edit self, offset: Int, event: Packed) {
   var gap = offset
+  after = @used - offset - event.size()
+  at = @index(offset)
+  if after > 0 and at + event.size() + after <= @capacity {
+    // Nothing here wraps around, so the later events can move in one piece.
+    @words.copy_items(at + event.size(), at, after)
+    gap += after
+  }
+
   while gap + event.size() < @used {
     next = @get(gap + event.size())
     @write(gap, next)
@@ -52,14 +61,15 @@ pub inline fn Ring.replace_at_end(edit self, offset: Size, event: Packed) {
   @write(gap, event)
 }
 
-inline fn Ring.write(edit self, offset: Size, event: Packed) {
+inline fn Ring.write(edit self, offset: Int, event: Packed) {
   at = @index(offset)
-  @words[at] = event.header
-  if event.size() > 1 { @words[at + 1] = event.position }
-  if event.size() > 2 { @words[at + 2] = event.amount }
+  edit words = @words[at..at + max_words]
+  words[0] = event.header
+  if event.size() > 1 { words[1] = event.position }
+  if event.size() > 2 { words[2] = event.amount }
 }
 
-fn Ring.index(self, offset: Size) -> Size {
+inline fn Ring.index(self, offset: Int) -> Int {
   at = @start + offset
   if at < @capacity { at } else { at - @capacity }
 }
