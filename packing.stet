@@ -29,6 +29,8 @@ table Kind     | words: u64 {
 pub fn Packed.size(self) -> Size { Int(@header & 3) }
 
 pub inline fn pack(event: Event) -> Packed {
+  claim result.unpack() == event
+
   match event.action {
     :key_down(key) => Packed { header: header(event, :key_down, key) }
     :key_repeat(key) => Packed { header: header(event, :key_repeat, key) }
@@ -81,6 +83,15 @@ pub fn Packed.has_same_source(self, other: Packed) -> Bool {
 // Returns one event that stands for two with the same source. Two scrolls have none if their sum
 // doesn't fit, or if their modifiers differ, since scrolling with Ctrl often means zooming.
 pub inline fn merge(older: Packed, newer: Packed) -> Packed? {
+  claim if result is some(both) {
+    both.header == newer.header and both.position == newer.position
+  }
+
+  claim if result is some(both) and newer.kind() is :scroll {
+    low(both.amount) == low(older.amount) + low(newer.amount)
+      and high(both.amount) == high(older.amount) + high(newer.amount)
+  }
+
   if newer.kind() is not :scroll { return newer }
   if older.modifiers() != newer.modifiers() { return none }
   x = try low(older.amount).checked_add(low(newer.amount))
@@ -98,6 +109,20 @@ fn header(event: Event, kind: Kind, id: u16) -> u64 {
 
 fn with_position(header: u64, at: Point) -> Packed { Packed { header, position: pair(at.x, at.y) } }
 
-fn pair(x: i32, y: i32) -> u64 { u64(u32.wrap(x)) | (u64(u32.wrap(y)) << 32) }
+fn pair(x: i32, y: i32) -> u64 {
+  claim low(result) == x and high(result) == y
+
+  u64(u32.wrap(x)) | (u64(u32.wrap(y)) << 32)
+}
+
 fn low(word: u64) -> i32 { i32.wrap(word) }
 fn high(word: u64) -> i32 { i32.wrap(word >> 32) }
+
+// Whatever two scrolls are merged, an application sees their exact sum.
+pub proof fn scrolls_add_up(older: Event, newer: Event) {
+  claim if older.action is :scroll(_, a)
+      and newer.action is :scroll(_, b)
+      and merge(pack(older), pack(newer)) is some(both) {
+    both.unpack().action is :scroll(_, sum) and sum.x == a.x + b.x and sum.y == a.y + b.y
+  }
+}
