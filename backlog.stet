@@ -9,7 +9,7 @@ import ./packing { Packed }
 import ./ring { Ring }
 
 pub type Backlog {
-  ring: Ring,
+  pub readonly ring: Ring,
   is_merging: Bool = false,
 
   // While merging, the size of the motion at the ring's end that a new event may be merged with.
@@ -26,6 +26,15 @@ pub fn Backlog.is_empty(self) -> Bool { @ring.used == 0 }
 
 // Adds an event, unless it needs room and would leave fewer than `keep_free` words.
 pub inline fn Backlog.add(edit self, event: Packed, keep_free: Int) -> Added {
+  claim @ring.capacity == old @ring.capacity
+  claim if (old self).fits(event, keep_free) { result is not :no_room }
+  claim if result is :merged { event.is_motion() }
+  claim if result is :queued {
+    @ring.used <= old @ring.used + event.size() and @ring.used + keep_free <= @ring.capacity
+  } else {
+    @ring.used <= old @ring.used
+  }
+
   if not @is_merging {
     if @fits(event, keep_free) {
       @ring.push(event)
@@ -47,11 +56,15 @@ pub inline fn Backlog.pop(edit self) -> Packed {
 
 // Takes each event from the front and adds it at the back, where it fits in the room that it left.
 fn Backlog.start_merging(edit self) {
+  claim @ring.used <= old @ring.used and @ring.capacity == old @ring.capacity
+
   hint.no_inline()
   @is_merging = true
   @run = 0
   var unvisited = @ring.used
   while unvisited > 0 {
+    invariant @ring.used <= old @ring.used and @ring.capacity == old @ring.capacity
+
     event = @ring.pop()
     unvisited -= event.size()
     if @add_or_merge(event, keep_free: 0) is :no_room { panic("an event outgrew its own room") }

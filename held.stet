@@ -9,9 +9,19 @@ pub fn Control.key(key: Key) -> Control { Control { code: u32(key) } }
 pub fn Control.button(button: Button) -> Control { Control { code: (1 << 16) | u32(button) } }
 pub fn Control.finger(finger: Finger) -> Control { Control { code: (2 << 16) | u32(finger) } }
 
+// The words that a control's release takes in the ring.
+pub fn Control.release_size(self) -> Int {
+  if @code < 1 << 16 { 1 } else { 2 }
+}
+
 // A person only holds a few controls at once, so searching a list is quick. A bit for every
 // possible id would take 16 KB, which is more than most rings.
-pub type Held { controls: List<Control>, size: Size = 0 } where size <= controls.size
+pub type Held {
+  controls: List<Control>,
+  size: Size = 0,
+  pub readonly reserved: Int = 0,  // The words that their releases will need.
+} where size <= controls.size
+  claim @reserved == @controls[..@size].sum(control => control.release_size())
 
 pub fn Held.new(capacity: Size) -> Held { Held { controls: List.filled(capacity, Control.key(0)) } }
 
@@ -19,14 +29,22 @@ pub inline fn Held.has(self, control: Control) -> Bool { @controls[..@size].has(
 
 // The control mustn't be here already, and there has to be room for it.
 pub fn Held.add(edit self, control: Control) {
+  claim every other: Control { @has(other) == (other == control or (old self).has(other)) }
+
   @controls[@size] = control
   @size += 1
+  @reserved += control.release_size()
 }
 
 // Returns whether the control was down.
 pub fn Held.remove(edit self, control: Control) -> Bool {
+  claim result == (old self).has(control)
+  claim @reserved == old @reserved - if result { control.release_size() } else { 0 }
+  claim every other: Control { other == control or @has(other) == (old self).has(other) }
+
   at = @controls[..@size].find(control) else return false
   @size -= 1
   @controls[at] = @controls[@size]
+  @reserved -= control.release_size()
   true
 }

@@ -35,10 +35,11 @@ pub fn Outcome.is_refused(self) -> Bool { self is :no_room | :not_down | :alread
 
 pub type Queue {
   backlog: Backlog,
-  held: Held,         // The controls whose press has been admitted, and whose release hasn't come.
-  reserved: Int = 0,  // The words that are kept free for their releases.
+  held: Held,  // The controls whose press has been admitted, and whose release hasn't come.
   refused: Refusals = Refusals {},
 }
+  // The releases of all that's down fit in the ring.
+  claim @backlog.ring.used + @held.reserved <= @backlog.ring.capacity
 
 // Allocates all the memory that the queue will ever use.
 pub fn Queue.new(bytes: Capacity) -> Queue {
@@ -54,6 +55,14 @@ pub fn Queue.is_empty(self) -> Bool { @backlog.is_empty() }
 pub fn Queue.push(edit self, event: Event) -> ignorable Outcome {
   claim never allocates
 
+  // A press that's admitted stays down until its release, and that's never refused.
+  claim if pressed_by(event.action) is some(control) and result is :queued { @held.has(control) }
+  claim every control: Control {
+    if (old @held).has(control) {
+      if released_by(event.action) == control { result is :queued } else { @held.has(control) }
+    }
+  }
+
   // Many platforms report a key's automatic repeats as more presses.
   var action = event.action
   if action is :key_down(key) and @held.has(Control.key(key)) { action = :key_repeat(key) }
@@ -67,6 +76,7 @@ pub fn Queue.push(edit self, event: Event) -> ignorable Outcome {
 // summary of all that was refused since the last drain.
 pub fn Queue.drain(edit self, edit batch: Batch) {
   claim never allocates
+  claim identical(@held, old @held)
 
   var size = 0
   while size < batch.slots.size and not @backlog.is_empty() {
@@ -93,23 +103,23 @@ inline fn Queue.admit(edit self, event: Event) -> Outcome {
   }
 }
 
-// A release is always the same size as its press, so that's how much is reserved.
 inline fn Queue.press(edit self, control: Control, event: Packed) -> Outcome {
+  proved require not event.is_motion()
+
   if @held.has(control) { return :already_down }
-  if @backlog.add(event, keep_free: @reserved + event.size()) is :no_room { return :no_room }
+  keep_free = @held.reserved + control.release_size()
+  if @backlog.add(event, keep_free) is :no_room { return :no_room }
   @held.add(control)
-  @reserved += event.size()
   :queued
 }
 
 inline fn Queue.release(edit self, control: Control, event: Packed) -> Outcome {
   if not @held.remove(control) { return :not_down }
-  @reserved -= event.size()
   @append(event)
 }
 
 inline fn Queue.append(edit self, event: Packed) -> Outcome {
-  match @backlog.add(event, keep_free: @reserved) {
+  match @backlog.add(event, keep_free: @held.reserved) {
     :queued => :queued
     :merged => :merged
     :no_room => :no_room
@@ -128,3 +138,23 @@ pub fn Batch.new(max_events: Size) -> Batch {
 
 // The events of the last drain, oldest first.
 pub fn Batch.events(self) -> [Event] { @slots[..@size] }
+
+// These are only for the claims above.
+
+spec fn pressed_by(action: Action) -> Control? {
+  match action {
+    :key_down(key) => Control.key(key)
+    :button_down(button, _) => Control.button(button)
+    :touch_down(finger, _) => Control.finger(finger)
+    else => none
+  }
+}
+
+spec fn released_by(action: Action) -> Control? {
+  match action {
+    :key_up(key) => Control.key(key)
+    :button_up(button, _) => Control.button(button)
+    :touch_up(finger, _) | :touch_cancel(finger, _) => Control.finger(finger)
+    else => none
+  }
+}
