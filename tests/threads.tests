@@ -1,0 +1,51 @@
+// A queue has one owner, so threads share it behind a lock, as README.md says.
+
+import cores
+import input_queue { Batch, Event, Queue }
+
+type Inbox { queue: Queue }
+
+fn Inbox.push(edit self, event: Event) -> Bool { not @queue.push(event).is_refused() }
+fn Inbox.drain(edit self, edit batch: Batch) { @queue.drain(edit batch) }
+
+locked port Input = Inbox { push, drain }
+
+fn type_key(key: u16) {
+  for time in 0..4 {
+    is_admitted = Input.push(Event { time: u32(time), action: :key_down(key) })
+    expect Input.push(Event { time: u32(time), action: :key_up(key) }) == is_admitted
+  }
+}
+
+// Drains a few times, and returns the events and the number of refusals.
+fn take_events(max_events: Size) -> (List<Event>, Int) {
+  var batch = Batch.new(max_events), events = List<Event>(), refused = 0
+  for _ in 0..3 {
+    Input.drain(edit batch)
+    events.extend(batch.events())
+    refused += batch.refused.total()
+  }
+
+  (events, refused)
+}
+
+test "three keyboards push while the application drains" {
+  simulate(only: [], () => {
+    with Input = Inbox { queue: Queue.new(32) } {
+      results = cores.map([u16(0), 1, 2, 3], worker => {
+        if worker == 0 { return take_events(1) }
+        type_key(worker)
+        (List<Event>(), 0)
+      })
+
+      (early, refused_early) = results[0]
+      (late, refused_late) = take_events(4)
+      expect early.size + late.size + refused_early + refused_late == 24
+      for key in [u16(1), 2, 3] {
+        own = (early + late).filter(e => e.action is :key_down(k) | :key_up(k) and k == key)
+        expect own.size % 2 == 0
+        for i, event in own { expect (event.action is :key_down(_)) == (i % 2 == 0) }
+      }
+    }
+  })
+}
