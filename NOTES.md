@@ -19,3 +19,11 @@
    summary of refusals.
 6. Waving the mouse doesn't cost me a keystroke: nothing is refused for room that merging would free.
 7. Pushing and draining never allocate.
+
+## Other rules
+- A summary goes to the next drain, even if events from before those refusals are still queued.
+- A full ring refuses the new event, and never drops an older one. If that's a movement, the
+  application's pointer position is stale until the next event that has one.
+- Scrolls that cancel out are delivered as a scroll of zero.
+- Movements merge whatever their modifiers are, and keep the newest one's.
+- There's one keyboard and one pointer. A key's repeats aren't merged, since each types a character.
