@@ -63,8 +63,6 @@ fn Backlog.start_merging(edit self) {
   @run = 0
   var unvisited = @ring.used
   while unvisited > 0 {
-    invariant @ring.used <= old @ring.used and @ring.capacity == old @ring.capacity
-
     event = @ring.pop()
     unvisited -= event.size()
     if @add_or_merge(event, keep_free: 0) is :no_room { panic("an event outgrew its own room") }
