@@ -4,7 +4,6 @@
 // pass, and so is all that arrives until the ring has been emptied. So there's only one such pass
 // in a stall, however long the stall is.
 
-import hint
 import ./packing { Packed }
 import ./ring { Ring }
 
@@ -58,7 +57,6 @@ pub inline fn Backlog.pop(edit self) -> Packed {
 fn Backlog.start_merging(edit self) {
   claim @ring.used <= old @ring.used and @ring.capacity == old @ring.capacity
 
-  hint.no_inline()
   @is_merging = true
   @run = 0
   var unvisited = @ring.used
