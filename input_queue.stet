@@ -56,7 +56,10 @@ pub fn Queue.push(edit self, event: Event) -> ignorable Outcome {
   claim never allocates
 
   // A press that's admitted stays down until its release, and that's never refused.
-  claim if pressed_by(event.action) is some(control) and result is :queued { @held.has(control) }
+  claim if pressed_by(event.action) is some(control) and result is :queued | :merged {
+    @held.has(control)
+  }
+
   claim every control: Control {
     if (old @held).has(control) {
       if released_by(event.action) == control { result is :queued } else { @held.has(control) }
