@@ -27,3 +27,4 @@
 - Scrolls that cancel out are delivered as a scroll of zero.
 - Movements merge whatever their modifiers are, and keep the newest one's.
 - There's one keyboard and one pointer. A key's repeats aren't merged, since each types a character.
+- If a key's press was refused and the key then repeats as `key_down`, that's a new press.
