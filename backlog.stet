@@ -4,6 +4,7 @@
 // pass, and so is all that arrives until the ring has been emptied. So there's only one such pass
 // in a stall, however long the stall is.
 
+import ./events { Event }
 import ./packing { Packed }
 import ./ring { Ring }
 
@@ -46,11 +47,19 @@ pub inline fn Backlog.add(edit self, event: Packed, keep_free: Int) -> Added {
   @add_or_merge(event, keep_free)
 }
 
-pub inline fn Backlog.pop(edit self) -> Packed {
-  event = @ring.pop()
+// Moves as many of the oldest events as fit into `out`, and returns how many that was.
+pub fn Backlog.drain(edit self, edit out: [Event]) -> Size {
+  var size = 0
+  while size < out.size and not @is_empty() {
+    out[size] = @ring.pop().unpack()
+    size += 1
+  }
+
   @run = min(@run, @ring.used)
+
+  // This is needed even if nothing was moved, since reservations alone can leave an event no room.
   if @is_empty() { @is_merging = false }
-  event
+  size
 }
 
 // Takes each event from the front and adds it at the back, where it fits in the room that it left.

@@ -81,13 +81,7 @@ pub fn Queue.drain(edit self, edit batch: Batch) {
   claim never allocates
   claim identical(@held, old @held)
 
-  var size = 0
-  while size < batch.slots.size and not @backlog.is_empty() {
-    batch.slots[size] = @backlog.pop().unpack()
-    size += 1
-  }
-
-  batch.size = size
+  batch.size = @backlog.drain(edit batch.slots)
   batch.refused = replace(edit @refused, Refusals {})
 }
 

@@ -127,6 +127,18 @@ test "motion keeps its detail until the ring is full, and again once it has been
   }
 }
 
+test "a drain that finds the ring already empty ends the merging too" {
+  var queue = Queue.new(32)
+  queue.send_all([:button_down(1, at(0))])
+  _ = queue.next_batch()
+  expect queue.send(scroll(1)) == :no_room and queue.is_empty()
+  _ = queue.next_batch()
+
+  queue.send_all([:button_up(1, at(0)), :move(at(1))])
+  _ = queue.next_batch(1)
+  expect queue.send(:move(at(2))) == :queued
+}
+
 test "a press makes room by merging the motion that's already queued" {
   var queue = Queue.new(64)
   queue.send_all([:move(at(1)), :move(at(2)), :move(at(3)), :move(at(4)), :button_down(1, at(4))])
