@@ -84,9 +84,9 @@ window loses focus, push them yourself.
 A queue has no lock of its own. To push from another thread, put it behind a `locked port`, as
 tests/threads.tests does.
 
-Pushing and draining an event takes 8 to 19 ns on a server's Xeon (bench/main.stet). A push takes
-longer the more keys, buttons and fingers are down, and one push in each stall goes over the whole
-ring to merge it.
+Pushing and draining an event took 8 to 35 ns on a shared Xeon, depending on the kind of input and
+how busy the machine was (bench/main.stet). A push takes longer the more keys, buttons and fingers
+are down, and one push in each stall goes over the whole ring to merge it.
 
 ## What's proved
 
