@@ -200,3 +200,35 @@ test "a scroll that has been drained isn't added to again" {
   queue.send_all([scroll(4), :move(at(2))])
   expect queue.next_batch().actions() == [scroll(4), :move(at(2))]
 }
+
+test "fingers whose ids differ in any one bit are merged separately" {
+  first: u16 = each(0, 1, 0xffff)
+  second = first ^ u16(1 << each(0..16))
+  var queue = Queue.new(128)
+  queue.send_all([:touch_down(first, at(0)), :touch_down(second, at(0))])
+  for x in 1..=9 {
+    queue.send_all([:touch_move(first, at(i32(x))), :touch_move(second, at(50))])
+  }
+
+  expect queue.next_batch().actions()[2..]
+    == [:touch_move(first, at(9)), :touch_move(second, at(50))]
+}
+
+test "scrolls whose modifiers differ in any one bit stay apart" {
+  plain = Event { time: 0, action: scroll(1), modifiers: each(0, 0xff) }
+  other = Event { ..plain, modifiers: plain.modifiers ^ u8(1 << each(0..8)) }
+  var queue = Queue.new(48)
+  for event in [plain, plain, other, other] { queue.push(event) }
+  expect queue.next_batch().events()
+    == [Event { ..plain, action: scroll(2) }, Event { ..other, action: scroll(2) }]
+}
+
+test "a key whose id differs in any one bit isn't taken for one that's down" {
+  down: u16 = each(0, 0xffff)
+  other = down ^ u16(1 << each(0..16))
+  var queue = Queue.new(64)
+  queue.send_all([:key_down(down)])
+  expect queue.send(:key_up(other)) == :not_down
+  queue.send_all([:key_down(other), :key_up(down)])
+  expect queue.next_batch().actions() == [:key_down(down), :key_down(other), :key_up(down)]
+}

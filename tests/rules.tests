@@ -22,6 +22,15 @@ fn Run.drain(edit self, edit queue: Queue, max_events: Size) {
   @summaries.push(batch.refused)
 }
 
+fn release_of(press: Action) -> Action? {
+  match press {
+    :key_down(key) => :key_up(key)
+    :button_down(button, _) => :button_up(button, Point { x: 0, y: 0 })
+    :touch_down(finger, _) => :touch_up(finger, Point { x: 0, y: 0 })
+    else => none
+  }
+}
+
 // Plays a session, after which the user lets go of everything and the application catches up.
 fn play(words: Words, seed: u32) -> Run {
   var queue = Queue.new(8 * words), run = Run {}
@@ -32,14 +41,8 @@ fn play(words: Words, seed: u32) -> Run {
     }
   }
 
-  at = Point { x: 0, y: 0 }
-  var time: u32 = 1000
-  for id in [u8(0), 1, 2] {
-    for action in [Action.key_up(id), :button_up(id, at), :touch_up(id, at)] {
-      run.push(edit queue, Event { time, action })
-      time += 1
-    }
-  }
+  releases = Set.of((run.admitted + run.refused).filter_map(event => release_of(event.action)))
+  for n, action in releases.keys() { run.push(edit queue, Event { time: u32(1000 + n), action }) }
 
   run.drain(edit queue, words)
   expect queue.is_empty()

@@ -1,5 +1,5 @@
-// Makes up long sessions of input. They use few ids, so that presses and releases often match, and
-// they're careless, so that they often don't.
+// Makes up long sessions of input. Each uses few ids, so that presses and releases often match, and
+// is careless, so that they often don't.
 
 import input_queue { Action, Amount, Event, Point }
 import random { Rng }
@@ -14,36 +14,47 @@ pub fn session(seed: u32) -> List<Step> {
   var rng = random.new(seed), steps = List<Step>()
   steps_per_drain = [3, 15, 80][rng.below(3)]
   motion_percent = [30, 70, 95][rng.below(3)]
+  ids = [[u16(0), 1, 2], similar_ids(edit rng), similar_ids(edit rng)][rng.below(3)]
+  usual_modifiers = [u8(0), u8(rng.below(256))][rng.below(2)]
+  rare_modifiers = usual_modifiers ^ u8(1 << rng.below(8))
   for time in 0..300 {
     if rng.below(steps_per_drain) == 0 {
       steps.push(:drain([1, 3, 50][rng.below(3)]))
     } else {
-      action = if rng.below(100) < motion_percent { motion(edit rng) } else { button(edit rng) }
-      steps.push(:push(Event { time: u32(time), action, modifiers: u8(rng.below(20) / 19) }))
+      id = ids[rng.below(3)]
+      is_motion = rng.below(100) < motion_percent
+      action = if is_motion { motion(edit rng, id) } else { button(edit rng, id) }
+      modifiers = if rng.below(20) == 0 { rare_modifiers } else { usual_modifiers }
+      steps.push(:push(Event { time: u32(time), action, modifiers }))
     }
   }
 
   steps
 }
 
-fn motion(edit rng: Rng) -> Action {
+// Any id, and two that differ from it in just one bit, which a wrong mask would take for the same.
+fn similar_ids(edit rng: Rng) -> [u16; 3] {
+  id = u16(rng.below(1 << 16))
+  [id, id ^ u16(1 << rng.below(8)), id ^ u16(256 << rng.below(8))]
+}
+
+fn motion(edit rng: Rng, id: u16) -> Action {
   at = point(edit rng)
   match rng.below(3) {
     0 => :move(at)
-    1 => :touch_move(u16(rng.below(3)), at)
+    1 => :touch_move(id, at)
     else => :scroll(at, Amount { x: distance(edit rng), y: distance(edit rng) })
   }
 }
 
-fn button(edit rng: Rng) -> Action {
-  id = u8(rng.below(3))
+fn button(edit rng: Rng, id: u16) -> Action {
   at = point(edit rng)
   choices: List<Action> = [
     :key_down(id),
     :key_repeat(id),
     :key_up(id),
-    :button_down(id, at),
-    :button_up(id, at),
+    :button_down(u8.wrap(id), at),
+    :button_up(u8.wrap(id), at),
     :touch_down(id, at),
     :touch_up(id, at),
     :touch_cancel(id, at),
