@@ -5,6 +5,7 @@
 //     amount    x and y, only in a scroll
 
 import ./events { Amount, Event, Point }
+import ./terms { is_merge, mover, words_for }
 
 pub const max_words = 3
 
@@ -29,7 +30,7 @@ table Kind     | words: u64 {
 pub fn Packed.size(self) -> Size { Int(@header & 3) }
 
 pub inline fn pack(event: Event) -> Packed {
-  claim result.unpack() == event
+  claim result.is_valid() and result.unpack() == event
 
   match event.action {
     :key_down(key) => Packed { header: header(event, :key_down, key) }
@@ -51,6 +52,8 @@ pub inline fn pack(event: Event) -> Packed {
 }
 
 pub inline fn Packed.unpack(self) -> Event {
+  claim if @is_valid() { words_for(result) == @size() }
+
   id = u16.wrap(@header >> 16)
   at = Point { x: low(@position), y: high(@position) }
   Event {
@@ -73,10 +76,18 @@ pub inline fn Packed.unpack(self) -> Event {
 }
 
 // Whether this is a movement or a scroll, which are the events that can be merged.
-pub inline fn Packed.is_motion(self) -> Bool { @kind() is :move | :touch_move | :scroll }
+pub inline fn Packed.is_motion(self) -> Bool {
+  claim if @is_valid() { result == (mover(@unpack()) is not none) }
+
+  @kind() is :move | :touch_move | :scroll
+}
 
 // Whether both have the same kind and the same id, as two movements of one finger do.
 pub fn Packed.has_same_source(self, other: Packed) -> Bool {
+  claim if @is_valid() and other.is_valid() and other.is_motion() {
+    result == (mover(@unpack()) == mover(other.unpack()))
+  }
+
   ((@header ^ other.header) & 0xffff_00ff) == 0
 }
 
@@ -90,6 +101,12 @@ pub inline fn merge(older: Packed, newer: Packed) -> Packed? {
   claim if result is some(both) and newer.kind() is :scroll {
     low(both.amount) == low(older.amount) + low(newer.amount)
       and high(both.amount) == high(older.amount) + high(newer.amount)
+  }
+
+  claim if older.is_valid() and newer.is_valid() and newer.is_motion() {
+    if older.has_same_source(newer) and result is some(both) {
+      both.is_valid() and is_merge(older.unpack(), newer.unpack(), both.unpack())
+    }
   }
 
   if newer.kind() is not :scroll { return newer }
@@ -124,5 +141,16 @@ pub proof fn scrolls_add_up(older: Event, newer: Event) {
       and newer.action is :scroll(_, b)
       and merge(pack(older), pack(newer)) is some(both) {
     both.unpack().action is :scroll(_, sum) and sum.x == a.x + b.x and sum.y == a.y + b.y
+  }
+}
+
+// Whether `pack` could have made this header.
+pub spec fn Packed.is_valid(self) -> Bool {
+  if u8.wrap(@header) >> 2 >= Kind.all.size { return false }
+  id = u16.wrap(@header >> 16)
+  @size() == @kind().words and match @kind() {
+    :button_down | :button_up => id <= 0xff
+    :move | :scroll => id == 0
+    else => true
   }
 }
