@@ -5,8 +5,9 @@
 // in a stall, however long the stall is.
 
 import ./events { Event }
-import ./packing { Packed }
-import ./ring { Ring }
+import ./packing { Packed, max_words }
+import ./ring { Place, Ring }
+import ./terms { is_all_motion, mover, words_in }
 
 pub type Backlog {
   pub readonly ring: Ring,
@@ -15,22 +16,32 @@ pub type Backlog {
   // While merging, the size of the motion at the ring's end that a new event may be merged with.
   // This run has at most one event from each source.
   run: Int = 0,
+  run_start: ProofOnly<Int> = proof_only(0),  // The number of events before the run.
 }
+  claim 0 <= @run_start <= @ring.events.size and @run == words_in(@ring.events[@run_start..])
+  claim is_all_motion(@ring.events[@run_start..])
+  claim @is_merging or @run == 0
 
 pub type Added = queued | merged | no_room
 
 // The capacity is in words, as are all the sizes here.
-pub fn Backlog.new(capacity: Size) -> Backlog { Backlog { ring: Ring.new(capacity) } }
+pub fn Backlog.new(capacity: Size) -> Backlog {
+  require capacity >= max_words
+  claim result.ring.capacity() == capacity and result.ring.events.is_empty()
+
+  Backlog { ring: Ring.new(capacity) }
+}
 
 pub fn Backlog.is_empty(self) -> Bool { @ring.used == 0 }
 
 // Adds an event, unless it needs room and would leave fewer than `keep_free` words.
 pub inline fn Backlog.add(edit self, event: Packed, keep_free: Int) -> Added {
-  claim @ring.capacity == old @ring.capacity
+  proved require event.is_valid() and 0 <= keep_free <= 2 * @ring.capacity()
+  claim @ring.capacity() == (old @ring).capacity()
   claim if (old self).fits(event, keep_free) { result is not :no_room }
   claim if result is :merged { event.is_motion() }
   claim if result is :queued {
-    @ring.used <= old @ring.used + event.size() and @ring.used + keep_free <= @ring.capacity
+    @ring.used <= old @ring.used + event.size() and @ring.used + keep_free <= @ring.capacity()
   } else {
     @ring.used <= old @ring.used
   }
@@ -38,6 +49,7 @@ pub inline fn Backlog.add(edit self, event: Packed, keep_free: Int) -> Added {
   if not @is_merging {
     if @fits(event, keep_free) {
       @ring.push(event)
+      @run_start = proof_only(@ring.events.size)
       return :queued
     }
 
@@ -49,13 +61,23 @@ pub inline fn Backlog.add(edit self, event: Packed, keep_free: Int) -> Added {
 
 // Moves as many of the oldest events as fit into `out`, and returns how many that was.
 pub fn Backlog.drain(edit self, edit out: [Event]) -> Size {
+  claim result == min(out.size, old @ring.events.size)
+  claim out[..result] + @ring.events == old @ring.events
+  claim @ring.used <= old @ring.used and @ring.capacity() == (old @ring).capacity()
+
+  spec before = @ring
   var size = 0
-  while size < out.size and not @is_empty() {
+  while size < out.size and @ring.used > 0 {
+    invariant 0 <= size <= min(out.size, before.events.size)
+    invariant out[..size] == before.events[..size] and @ring.events == before.events[size..]
+    invariant @ring.used <= before.used and @ring.capacity() == before.capacity()
+
     out[size] = @ring.pop().unpack()
     size += 1
   }
 
   @run = min(@run, @ring.used)
+  @run_start = proof_only(max(@run_start - size, 0))
 
   // This is needed even if nothing was moved, since reservations alone can leave an event no room.
   if @is_empty() { @is_merging = false }
@@ -64,51 +86,98 @@ pub fn Backlog.drain(edit self, edit out: [Event]) -> Size {
 
 // Takes each event from the front and adds it at the back, where it fits in the room that it left.
 fn Backlog.start_merging(edit self) {
-  claim @ring.used <= old @ring.used and @ring.capacity == old @ring.capacity
+  proved require not @is_merging
+  claim @is_merging
+  claim @ring.used <= old @ring.used and @ring.capacity() == (old @ring).capacity()
 
+  spec before = @ring
+  spec var left = @ring.events.size
   @is_merging = true
-  @run = 0
   var unvisited = @ring.used
   while unvisited > 0 {
+    invariant @is_merging and 0 <= left <= @run_start
+    invariant unvisited == words_in(@ring.events[..left])
+    invariant @ring.used <= before.used and @ring.capacity() == before.capacity()
+    decreases unvisited
+
+    spec was = @ring.events
     event = @ring.pop()
+    prove @ring.events[@run_start - 1..] == was[@run_start..]
+    @run_start = proof_only(@run_start - 1)
     unvisited -= event.size()
-    if @add_or_merge(event, keep_free: 0) is :no_room { panic("an event outgrew its own room") }
+    spec left -= 1
+    prove unvisited == words_in(@ring.events[..left])
+    spec popped = @ring.events
+    added = @add_or_merge(event, keep_free: 0)
+    prove added is not :no_room
+    prove @ring.events[..left] == popped[..left]
   }
 }
 
 inline fn Backlog.add_or_merge(edit self, event: Packed, keep_free: Int) -> Added {
+  proved require @is_merging and event.is_valid() and 0 <= keep_free <= 2 * @ring.capacity()
+  claim @is_merging and @ring.capacity() == (old @ring).capacity()
+  claim @run_start >= old @run_start
+  claim @ring.events[..old @run_start] == (old @ring.events)[..old @run_start]
+  claim if (old self).fits(event, keep_free) { result is not :no_room }
+  claim if result is :merged { event.is_motion() }
+  claim if result is :queued {
+    @ring.used == old @ring.used + event.size() and (old self).fits(event, keep_free)
+  } else {
+    @ring.used == old @ring.used
+  }
+
   var run_after = 0
+  spec var start_after = @ring.events.size + 1
   if event.is_motion() {
     run_after = @run + event.size()
-    if @find_in_run(event) is some(offset) {
-      if packing.merge(@ring.get(offset), event) is some(merged) {
+    spec start_after = @run_start
+    if @find_in_run(event) is some(place) {
+      if packing.merge(@ring.get(place), event) is some(merged) {
         // It has the newer event's time, so it takes that one's place in the order too.
-        @ring.replace_at_end(offset, merged)
+        @ring.replace_at_end(place, merged)
         return :merged
       }
 
       run_after = event.size()  // A scroll that can't be added to the last one starts a new run.
+      spec start_after = @ring.events.size
     }
   }
 
   if not @fits(event, keep_free) { return :no_room }
   @ring.push(event)
   @run = run_after
+  @run_start = proof_only(start_after)
   :queued
 }
 
-// Returns the offset of the run's event from the same source as this one.
-inline fn Backlog.find_in_run(self, event: Packed) -> Int? {
+// Finds the run's event from the same source as this one.
+inline fn Backlog.find_in_run(self, event: Packed) -> Place? {
+  proved require event.is_valid() and event.is_motion()
+  claim if result is some(place) {
+    @ring.has_place(place)
+      and place.index >= @run_start
+      and mover(@ring.events[place.index]) == mover(event.unpack())
+  }
+
   var offset = @ring.used - @run
+  spec var index = @run_start
   while offset < @ring.used {
-    older = @ring.get(offset)
-    if older.has_same_source(event) { return offset }
+    invariant @run_start <= index <= @ring.events.size and offset == words_in(@ring.events[..index])
+    decreases @ring.used - offset
+
+    place = Place { offset, index: proof_only(index) }
+    older = @ring.get(place)
+    if older.has_same_source(event) { return place }
     offset += older.size()
+    spec index += 1
   }
 
   none
 }
 
 inline fn Backlog.fits(self, event: Packed, keep_free: Int) -> Bool {
-  @ring.used + event.size() + keep_free <= @ring.capacity
+  proved require 0 <= keep_free <= 2 * @ring.capacity()
+
+  @ring.used + event.size() + keep_free <= @ring.capacity()
 }

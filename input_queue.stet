@@ -39,7 +39,7 @@ pub type Queue {
   refused: Refusals = Refusals {},
 }
   // The releases of all that's down fit in the ring.
-  claim @backlog.ring.used + @held.reserved <= @backlog.ring.capacity
+  claim @backlog.ring.used + @held.reserved <= @backlog.ring.capacity()
 
 // Allocates all the memory that the queue will ever use.
 pub fn Queue.new(bytes: Capacity) -> Queue {
@@ -101,7 +101,7 @@ inline fn Queue.admit(edit self, event: Event) -> Outcome {
 }
 
 inline fn Queue.press(edit self, control: Control, event: Packed) -> Outcome {
-  proved require not event.is_motion()
+  proved require event.is_valid() and not event.is_motion()
 
   if @held.has(control) { return :already_down }
   keep_free = @held.reserved + control.release_size()
@@ -111,11 +111,15 @@ inline fn Queue.press(edit self, control: Control, event: Packed) -> Outcome {
 }
 
 inline fn Queue.release(edit self, control: Control, event: Packed) -> Outcome {
+  proved require event.is_valid()
+
   if not @held.remove(control) { return :not_down }
   @append(event)
 }
 
 inline fn Queue.append(edit self, event: Packed) -> Outcome {
+  proved require event.is_valid()
+
   match @backlog.add(event, keep_free: @held.reserved) {
     :queued => :queued
     :merged => :merged

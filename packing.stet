@@ -154,3 +154,20 @@ pub spec fn Packed.is_valid(self) -> Bool {
     else => true
   }
 }
+
+pub spec fn Packed.holds(self, event: Event) -> Bool {
+  opaque
+
+  claim if result {
+    @is_valid() and @unpack() == event and @size() == words_for(event)
+  }
+
+  @is_valid() and @unpack() == event
+}
+
+// The words beyond an event's size don't matter.
+pub proof fn spare_words_are_ignored(a: Packed, b: Packed, event: Event) {
+  require a.holds(event), a.header == b.header
+  require a.size() < 2 or a.position == b.position, a.size() < 3 or a.amount == b.amount
+  claim b.holds(event)
+}

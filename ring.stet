@@ -1,75 +1,161 @@
 // A first-in, first-out ring of packed events.
 
+import ./circle { Circle, all_move, has_both }
+import ./events { Event }
 import ./packing { Packed, max_words }
+import ./terms { words_for, words_in }
 
-// An event that starts near the end of the ring runs on into a few spare words, and leaves as many
-// unused at the start. So an event is always in one piece, and its place never affects what fits.
 pub type Ring {
-  words: List<u64>,
-  pub readonly capacity: Size,
-  start: Int = 0,
+  circle: Circle,
   pub readonly used: Int = 0,
+  pub readonly events: ProofOnly<List<Event>> = proof_only([]),  // What it holds, oldest first.
+}
+  claim 0 <= @used <= @circle.capacity and @used == words_in(@events)
+  claim @circle.has_all(0, @events)
+
+// Where an event is: `offset` words, or `index` events, after the oldest one.
+pub data Place { offset: Int, index: ProofOnly<Int> }
+
+pub spec fn Ring.has_place(self, place: Place) -> Bool {
+  0 <= place.index < @events.size and place.offset == words_in(@events[..place.index])
 }
 
 // The capacity is in words, as are all the sizes here.
 pub fn Ring.new(capacity: Size) -> Ring {
   require capacity >= max_words
+  claim result.capacity() == capacity and result.events.is_empty()
 
-  Ring { words: List.filled(capacity + max_words - 1, u64(0)), capacity }
+  Ring { circle: Circle.new(capacity) }
 }
 
-pub inline fn Ring.push(edit self, event: Packed) {
-  require event.size() <= @capacity - @used
+pub fn Ring.capacity(self) -> Size { @circle.capacity }
 
-  @write(@used, event)
+pub inline fn Ring.push(edit self, event: Packed) {
+  proved require event.is_valid() and event.size() <= @capacity() - @used
+  claim @events == old @events + [event.unpack()]
+  claim @used == old @used + event.size() and @capacity() == (old self).capacity()
+
+  spec before = @circle
+  @circle.write(@used, event)
+  proof {
+    all_move(@circle, before, 0, @used, 0, 0, @events)
+    has_both(@circle, 0, @events, [event.unpack()])
+  }
+
   @used += event.size()
+  @events = proof_only(@events + [event.unpack()])
 }
 
 pub inline fn Ring.pop(edit self) -> Packed {
-  require @used > 0
+  proved require @used > 0
+  claim old @events.size > 0 and result.holds(old @events[0]) and @events == (old @events)[1..]
+  claim @used == old @used - result.size() and @capacity() == (old self).capacity()
 
-  event = @get(0)
-  @start = @index(event.size())
+  event = @circle.read(0)
+  spec before = @circle
+  prove event.holds(@events[0])
+  @circle.advance(event.size())
   @used -= event.size()
+  @events = proof_only(@events[1..])
+  proof all_move(
+    @circle,
+    before,
+    event.size(),
+    before.capacity,
+    event.size(),
+    event.size(),
+    @events,
+  )
   event
 }
 
-// Returns the event that begins `offset` words after the oldest one.
-pub inline fn Ring.get(self, offset: Int) -> Packed {
-  at = @index(offset)
-  words = @words[at..at + max_words]
-  Packed { header: words[0], position: words[1], amount: words[2] }
+pub inline fn Ring.get(self, place: Place) -> Packed {
+  proved require @has_place(place)
+  claim result.holds(@events[place.index])
+
+  proof has_both(@circle, 0, @events[..place.index], @events[place.index..])
+  @circle.read(place.offset)
 }
 
-// Removes the event at `offset`, closes the gap, and puts one of the same size at the end.
-pub inline fn Ring.replace_at_end(edit self, offset: Int, event: Packed) {
+// Removes an event, closes the gap, and puts one of the same size at the end.
+pub inline fn Ring.replace_at_end(edit self, place: Place, event: Packed) {
+  proved require @has_place(place)
+  proved require event.is_valid() and event.size() == words_for(@events[place.index])
+  claim @events == (old @events).without(place.index) + [event.unpack()]
+  claim @used == old @used and @capacity() == (old self).capacity()
+
+  offset = place.offset
+  spec index = place.index
+  spec earlier = @events[..index]
+  spec later = @events[index + 1..]
+  spec before = @circle
+  proof has_both(@circle, 0, earlier, @events[index..])
+  prove @events[index..][1..] == later
+  prove @used == offset + event.size() + words_in(later)
+  close_gap(edit @circle, offset, event.size(), @used, proof_only(later))
+  proof all_move(@circle, before, 0, offset, 0, 0, earlier)
+  proof has_both(@circle, 0, earlier, later)
+  spec closed = @circle
+  @circle.write(@used - event.size(), event)
+  proof {
+    all_move(@circle, closed, 0, @used - event.size(), 0, 0, earlier + later)
+    has_both(@circle, 0, earlier + later, [event.unpack()])
+  }
+
+  @events = proof_only(earlier + later + [event.unpack()])
+}
+
+// Moves down the `later` events, which lie between a gap and the offset `end`.
+inline fn close_gap(
+  edit circle: Circle,
+  offset: Int,
+  size: Int,
+  end: Int,
+  later: ProofOnly<List<Event>>,
+) {
+  proved require 0 <= offset and 0 < size and end <= circle.capacity
+  proved require circle.has_all(offset + size, later) and end == offset + size + words_in(later)
+  claim circle.capacity == old circle.capacity
+  claim circle.keeps(old circle, 0, offset) and circle.has_all(offset, later)
+
+  spec first = circle
+  if circle.try_moving(offset + size, offset, end - offset - size) {
+    proof all_move(circle, first, offset + size, end, size, offset + size, later)
+    return
+  }
+
   var gap = offset
-  after = @used - offset - event.size()
-  at = @index(offset)
-  if after > 0 and at + event.size() + after <= @capacity {
-    // Nothing here wraps around, so the later events can move in one piece.
-    @words.copy_items(at + event.size(), at, after)
-    gap += after
-  }
+  spec var moved = 0
+  while gap + size < end {
+    invariant circle.capacity == first.capacity and circle.keeps(first, 0, offset)
+    invariant 0 <= moved <= later.size and gap == offset + words_in(later[..moved])
+    invariant circle.has_all(offset, later[..moved]) and circle.has_all(gap + size, later[moved..])
+    decreases end - gap
 
-  while gap + event.size() < @used {
-    next = @get(gap + event.size())
-    @write(gap, next)
+    next = circle.read(gap + size)
+    prove moved < later.size and next.holds(later[moved])
+    prove later[moved..][1..] == later[moved + 1..]
+    prove end == gap + size + next.size() + words_in(later[moved + 1..])
+    spec before = circle
+    circle.write(gap, next)
+    proof {
+      all_move(circle, before, 0, gap, 0, offset, later[..moved])
+      all_move(
+        circle,
+        before,
+        gap + next.size(),
+        circle.capacity,
+        0,
+        gap + size + next.size(),
+        later[moved + 1..],
+      )
+      has_both(circle, offset, later[..moved], [later[moved]])
+      prove later[..moved + 1] == later[..moved] + [later[moved]]
+    }
+
     gap += next.size()
+    spec moved += 1
   }
 
-  @write(gap, event)
-}
-
-inline fn Ring.write(edit self, offset: Int, event: Packed) {
-  at = @index(offset)
-  edit words = @words[at..at + max_words]
-  words[0] = event.header
-  if event.size() > 1 { words[1] = event.position }
-  if event.size() > 2 { words[2] = event.amount }
-}
-
-inline fn Ring.index(self, offset: Int) -> Int {
-  at = @start + offset
-  if at < @capacity { at } else { at - @capacity }
+  prove moved == later.size
 }

@@ -14,6 +14,12 @@ pub spec fn words_for(event: Event) -> Int {
   }
 }
 
+pub spec fn words_in(events: [Event]) -> Int {
+  claim result >= events.size and (events.size > 0 or result == 0)
+
+  events.sum(event => words_for(event))
+}
+
 pub spec type Mover = pointer | wheel | finger(Finger)
 
 // What's moving, if the event is a movement or a scroll.
@@ -24,6 +30,10 @@ pub spec fn mover(event: Event) -> Mover? {
     :touch_move(finger, _) => :finger(finger)
     else => none
   }
+}
+
+pub spec fn is_all_motion(events: [Event]) -> Bool {
+  every event in events { mover(event) is not none }
 }
 
 // Whether `both` can stand for two motions of one mover. It's the newer one, but if they're scrolls
