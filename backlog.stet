@@ -5,9 +5,10 @@
 // in a stall, however long the stall is.
 
 import ./events { Event }
+import ./merging { merge_stands_for, stands_for_between, stands_for_in_turn, stands_for_itself }
 import ./packing { Packed, max_words }
 import ./ring { Place, Ring }
-import ./terms { is_all_motion, mover, words_in }
+import ./terms { is_all_motion, mover, stands_for, words_in }
 
 pub type Backlog {
   pub readonly ring: Ring,
@@ -46,17 +47,41 @@ pub inline fn Backlog.add(edit self, event: Packed, keep_free: Int) -> Added {
     @ring.used <= old @ring.used
   }
 
+  claim stands_for(
+    @ring.events,
+    old @ring.events + if result is :no_room { [] } else { [event.unpack()] },
+  )
+  claim if result is :queued { @ring.events.last() == event.unpack() }
+
+  spec before = @ring.events
+  proof stands_for_itself(before)
   if not @is_merging {
     if @fits(event, keep_free) {
       @ring.push(event)
       @run_start = proof_only(@ring.events.size)
+      proof stands_for_itself(@ring.events)
       return :queued
     }
 
     @start_merging()
   }
 
-  @add_or_merge(event, keep_free)
+  spec middle = @ring.events
+  spec start = @run_start
+  added = @add_or_merge(event, keep_free)
+  proof if added is not :no_room {
+    stands_for_between(
+      middle[..start],
+      @ring.events[start..],
+      middle[start..] + [event.unpack()],
+      [],
+    )
+    prove stands_for(@ring.events, middle + [event.unpack()])
+    stands_for_between([], middle, before, [event.unpack()])
+    stands_for_in_turn(@ring.events, middle + [event.unpack()], before + [event.unpack()])
+  }
+
+  added
 }
 
 // Moves as many of the oldest events as fit into `out`, and returns how many that was.
@@ -87,17 +112,19 @@ pub fn Backlog.drain(edit self, edit out: [Event]) -> Size {
 // Takes each event from the front and adds it at the back, where it fits in the room that it left.
 fn Backlog.start_merging(edit self) {
   proved require not @is_merging
-  claim @is_merging
+  claim @is_merging and stands_for(@ring.events, old @ring.events)
   claim @ring.used <= old @ring.used and @ring.capacity() == (old @ring).capacity()
 
   spec before = @ring
   spec var left = @ring.events.size
+  proof stands_for_itself(before.events)
   @is_merging = true
   var unvisited = @ring.used
   while unvisited > 0 {
     invariant @is_merging and 0 <= left <= @run_start
     invariant unvisited == words_in(@ring.events[..left])
     invariant @ring.used <= before.used and @ring.capacity() == before.capacity()
+    invariant stands_for(@ring.events[left..] + @ring.events[..left], before.events)
     decreases unvisited
 
     spec was = @ring.events
@@ -108,9 +135,21 @@ fn Backlog.start_merging(edit self) {
     spec left -= 1
     prove unvisited == words_in(@ring.events[..left])
     spec popped = @ring.events
+    spec start = @run_start
     added = @add_or_merge(event, keep_free: 0)
     prove added is not :no_room
     prove @ring.events[..left] == popped[..left]
+    proof {
+      run = popped[start..] + [event.unpack()]
+      stands_for_between(popped[left..start], @ring.events[start..], run, popped[..left])
+      prove popped[left..start] + run + popped[..left] == was[left + 1..] + was[..left + 1]
+      prove popped[left..start] + @ring.events[start..] == @ring.events[left..]
+      stands_for_in_turn(
+        @ring.events[left..] + @ring.events[..left],
+        was[left + 1..] + was[..left + 1],
+        before.events,
+      )
+    }
   }
 }
 
@@ -127,6 +166,18 @@ inline fn Backlog.add_or_merge(edit self, event: Packed, keep_free: Int) -> Adde
     @ring.used == old @ring.used
   }
 
+  claim if result is :no_room {
+    @ring.events == old @ring.events
+  } else {
+    stands_for(
+      @ring.events[old @run_start..],
+      (old @ring.events)[old @run_start..] + [event.unpack()],
+    )
+  }
+
+  claim if result is :queued { @ring.events == old @ring.events + [event.unpack()] }
+
+  spec before = @ring.events
   var run_after = 0
   spec var start_after = @ring.events.size + 1
   if event.is_motion() {
@@ -136,6 +187,21 @@ inline fn Backlog.add_or_merge(edit self, event: Packed, keep_free: Int) -> Adde
       if packing.merge(@ring.get(place), event) is some(merged) {
         // It has the newer event's time, so it takes that one's place in the order too.
         @ring.replace_at_end(place, merged)
+        proof {
+          (older, between) = (before[place.index], before[place.index + 1..])
+          untouched = before[@run_start..place.index]
+          merge_stands_for(older, between, event.unpack(), merged.unpack())
+          stands_for_between(
+            untouched,
+            between + [merged.unpack()],
+            [older] + between + [event.unpack()],
+            [],
+          )
+          prove @ring.events[@run_start..] == untouched + (between + [merged.unpack()])
+          prove before[@run_start..] + [event.unpack()]
+            == untouched + ([older] + between + [event.unpack()])
+        }
+
         return :merged
       }
 
@@ -146,6 +212,7 @@ inline fn Backlog.add_or_merge(edit self, event: Packed, keep_free: Int) -> Adde
 
   if not @fits(event, keep_free) { return :no_room }
   @ring.push(event)
+  proof stands_for_itself(@ring.events[@run_start..])
   @run = run_after
   @run_start = proof_only(start_after)
   :queued

@@ -1,7 +1,7 @@
 // The terms that the claims are written in. They're about events as an application sees them, and
 // share no code with the queue, so that one slip can't change both. None of this is compiled.
 
-import ./events { Action, Event, Finger }
+import ./events { Amount, Event, Finger }
 
 // The words that an event takes in the ring.
 pub spec fn words_for(event: Event) -> Int {
@@ -32,6 +32,9 @@ pub spec fn mover(event: Event) -> Mover? {
   }
 }
 
+// A "click" is any press, repeat or release, of a key, a button or a finger.
+pub spec fn is_click(event: Event) -> Bool { mover(event) is none }
+
 pub spec fn is_all_motion(events: [Event]) -> Bool {
   every event in events { mover(event) is not none }
 }
@@ -49,4 +52,57 @@ pub spec fn is_merge(older: Event, newer: Event, both: Event) -> Bool {
     and both.modifiers == older.modifiers
     and sum.x == a.x + b.x
     and sum.y == a.y + b.y
+}
+
+// Whether an application that gets `merged` sees what it would have in `originals`, whatever it has
+// seen before, and whichever mover and state of the modifiers it watches.
+pub spec fn stands_for(merged: [Event], originals: [Event]) -> Bool {
+  opaque
+
+  every view: View { view.after_all(merged) == view.after_all(originals) }
+}
+
+// What an application knows of one mover, and of the scrolls with one state of the modifiers.
+pub spec data View {
+  watched: Mover,
+  modifiers: u8,
+  clicks: List<(Event, Motion)> = [],  // Each click, and the motion since the one before it.
+  motion: Motion = Motion {},          // The motion since the last click.
+}
+
+// The newest of some movements or scrolls, and the scrolls' total.
+pub spec data Motion { newest: Event? = none, x: Int = 0, y: Int = 0 }
+
+pub spec fn View.after_all(self, events: [Event]) -> View {
+  last = events.last() else return self
+  @after_all(events[..events.size - 1]).after(last)
+}
+
+pub spec fn View.after(self, event: Event) -> View {
+  if is_click(event) {
+    return View { ..self, clicks: @clicks + [(event, @motion)], motion: Motion {} }
+  }
+
+  motion = Motion {
+    newest: if mover(event) == @watched { without_amount(event) } else { @motion.newest },
+    x: @motion.x + amount_of(event, @modifiers).x,
+    y: @motion.y + amount_of(event, @modifiers).y,
+  }
+
+  View { ..self, motion }
+}
+
+// How far the event scrolls, if it's a scroll with these modifiers.
+pub spec fn amount_of(event: Event, modifiers: u8) -> Amount {
+  if event.action is :scroll(_, amount) and event.modifiers == modifiers {
+    amount
+  } else {
+    Amount { x: 0, y: 0 }
+  }
+}
+
+// All of an event that merging has to leave alone.
+pub spec fn without_amount(event: Event) -> Event {
+  :scroll(at, _) = event.action else return event
+  Event { ..event, action: :scroll(at, Amount { x: 0, y: 0 }) }
 }

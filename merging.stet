@@ -1,0 +1,63 @@
+// Lemmas about `stands_for`, which let the proofs put single merges together.
+
+import ./events { Event }
+import ./terms { View, is_all_motion, is_merge, mover, stands_for }
+
+pub proof fn stands_for_itself(events: [Event]) { claim stands_for(events, events) }
+
+pub proof fn stands_for_in_turn(a: [Event], b: [Event], c: [Event]) {
+  require stands_for(a, b), stands_for(b, c)
+  claim stands_for(a, c)
+}
+
+pub proof fn stands_for_between(before: [Event], a: [Event], b: [Event], after: [Event]) {
+  require stands_for(a, b)
+  claim stands_for(before + a + after, before + b + after)
+
+  prove every view: View {
+    view.after_all(before + a + after) == view.after_all(before + b + after)
+  } by {
+    view_of_both(view, before + a, after)
+    view_of_both(view, before + b, after)
+    view_of_both(view, before, a)
+    view_of_both(view, before, b)
+  }
+}
+
+// A merge goes unnoticed if there's only motion between the two events.
+pub proof fn merge_stands_for(older: Event, between: [Event], newer: Event, both: Event) {
+  require is_merge(older, newer, both), is_all_motion(between)
+  claim stands_for(between + [both], [older] + between + [newer])
+
+  prove every view: View {
+    view.after_all(between + [both]) == view.after_all([older] + between + [newer])
+  } by {
+    view_of_both(view, between, [both])
+    view_of_both(view, [older] + between, [newer])
+    view_of_both(view, [older], between)
+    prove view.after_all([older]) == view.after(older)
+    motion_keeps_difference(view, view.after(older), between)
+  }
+}
+
+proof fn view_of_both(view: View, a: [Event], b: [Event]) {
+  claim view.after_all(a + b) == view.after_all(a).after_all(b)
+
+  if b.size > 0 {
+    view_of_both(view, a, b[..b.size - 1])
+    prove (a + b)[..(a + b).size - 1] == a + b[..b.size - 1]
+  }
+}
+
+proof fn motion_keeps_difference(a: View, b: View, events: [Event]) {
+  require is_all_motion(events), a.watched == b.watched, a.modifiers == b.modifiers
+
+  spec a2 = a.after_all(events)
+  spec b2 = b.after_all(events)
+  claim a2 == View { ..a, motion: a2.motion } and b2 == View { ..b, motion: b2.motion }
+  claim a2.motion.x - b2.motion.x == a.motion.x - b.motion.x
+  claim a2.motion.y - b2.motion.y == a.motion.y - b.motion.y
+  claim if a.motion.newest == b.motion.newest { a2.motion.newest == b2.motion.newest }
+
+  if events.size > 0 { motion_keeps_difference(a, b, events[..events.size - 1]) }
+}
