@@ -39,7 +39,7 @@ pub fn Backlog.is_empty(self) -> Bool { @ring.used == 0 }
 pub inline fn Backlog.add(edit self, event: Packed, keep_free: Int) -> Added {
   proved require event.is_valid() and 0 <= keep_free <= 2 * @ring.capacity()
   claim @ring.capacity() == (old @ring).capacity()
-  claim if (old self).fits(event, keep_free) { result is not :no_room }
+  claim if result is :no_room { not @fits(event, keep_free) }
   claim if result is :merged { event.is_motion() }
   claim if result is :queued {
     @ring.used <= old @ring.used + event.size() and @ring.used + keep_free <= @ring.capacity()

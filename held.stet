@@ -22,13 +22,22 @@ pub type Held {
   pub readonly reserved: Int = 0,  // The words that their releases will need.
 } where size <= controls.size
   claim @reserved == @controls[..@size].sum(control => control.release_size())
+  claim every j in 0..@size {
+    every i in 0..j { @controls[i] != @controls[j] }
+  }
 
-pub fn Held.new(capacity: Size) -> Held { Held { controls: List.filled(capacity, Control.key(0)) } }
+pub fn Held.new(capacity: Size) -> Held {
+  claim result.reserved == 0 and every control: Control { not result.has(control) }
+
+  Held { controls: List.filled(capacity, Control.key(0)) }
+}
 
 pub inline fn Held.has(self, control: Control) -> Bool { @controls[..@size].has(control) }
 
 // The control mustn't be here already, and there has to be room for it.
 pub fn Held.add(edit self, control: Control) {
+  proved require not @has(control)
+  claim @reserved == old @reserved + control.release_size()
   claim every other: Control { @has(other) == (other == control or (old self).has(other)) }
 
   @controls[@size] = control
@@ -40,7 +49,7 @@ pub fn Held.add(edit self, control: Control) {
 pub fn Held.remove(edit self, control: Control) -> Bool {
   claim result == (old self).has(control)
   claim @reserved == old @reserved - if result { control.release_size() } else { 0 }
-  claim every other: Control { other == control or @has(other) == (old self).has(other) }
+  claim every other: Control { @has(other) == (other != control and (old self).has(other)) }
 
   at = @controls[..@size].find(control) else return false
   @size -= 1

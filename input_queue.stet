@@ -5,8 +5,12 @@ pub module
 import ./backlog { Backlog }
 import ./events
 import ./held { Control, Held }
+import ./merging { stands_for_itself }
 import ./packing { Packed, pack }
 import ./refusals
+import ./terms {
+  Input, is_click, is_counted, needed_by, pressed_by, released_by, stands_for, words_for, words_in,
+}
 
 pub type Event = events.Event
 pub type Action = events.Action
@@ -43,28 +47,68 @@ pub type Queue {
 
 // Allocates all the memory that the queue will ever use.
 pub fn Queue.new(bytes: Capacity) -> Queue {
+  claim result.waiting().is_empty() and every input: Input { not result.is_down(input) }
+  claim result.held.reserved == 0
+    and result.free_words() * 8 == bytes
+    and result.refused == Refusals {}
+
   words = bytes / word_bytes
 
   // Each control that's down reserves at least a word, so `held` can't fill before the ring does.
   Queue { backlog: Backlog.new(words), held: Held.new(words) }
 }
 
-pub fn Queue.is_empty(self) -> Bool { @backlog.is_empty() }
+pub fn Queue.is_empty(self) -> Bool {
+  claim result == @waiting().is_empty()
+
+  @backlog.is_empty()
+}
 
 // Offers the queue an event. You can ignore the outcome, since the next batch counts any refusal.
 pub fn Queue.push(edit self, event: Event) -> ignorable Outcome {
   claim never allocates
 
-  // A press that's admitted stays down until its release, and that's never refused.
-  claim if pressed_by(event.action) is some(control) and result is :queued | :merged {
-    @held.has(control)
-  }
+  spec before = old self
+  spec taken = before.reading_of(event)
+  spec is_admitted = result is :queued | :merged
+  spec is_press = pressed_by(taken) is not none
 
-  claim every control: Control {
-    if (old @held).has(control) {
-      if released_by(event.action) == control { result is :queued } else { @held.has(control) }
+  // The event joins the end of what's waiting, unless it's refused. Merging changes nothing that
+  // an application could tell, and a click is never merged.
+  claim stands_for(@waiting(), before.waiting() + if is_admitted { [taken] } else { [] })
+  claim if is_admitted and is_click(event) { result is :queued and @waiting().last() == taken }
+
+  // Only an admitted press puts something down. It stays down until its release, which is never
+  // refused.
+  claim every input: Input {
+    if released_by(event) == input {
+      not @is_down(input) and is_admitted == before.is_down(input)
+    } else {
+      @is_down(input) == (before.is_down(input) or (is_admitted and pressed_by(event) == input))
     }
   }
+
+  // Nothing is refused without a reason. A press needs room for its release, which is its own size.
+  claim (result is :not_down) == (needed_by(event) is some(input) and not before.is_down(input))
+  claim (result is :already_down) == (pressed_by(taken) is some(input) and before.is_down(input))
+  claim if result is :no_room {
+    before.free_words() <= @free_words() < words_for(event) * if is_press { 2 } else { 1 }
+  }
+
+  // Room is reserved for the releases that are owed, and for nothing else.
+  spec newly_owed = if is_press { 1 } else if released_by(event) is not none { -1 } else { 0 }
+  claim @held.reserved
+    == before.held.reserved + if is_admitted { newly_owed * words_for(event) } else { 0 }
+  claim @backlog.ring.capacity() == before.backlog.ring.capacity()
+
+  // The summary counts each refusal once.
+  claim if is_admitted {
+    @refused == before.refused
+  } else {
+    is_counted(taken, before.refused, @refused)
+  }
+
+  proof stands_for_itself(@waiting())
 
   // Many platforms report a key's automatic repeats as more presses.
   var action = event.action
@@ -79,7 +123,11 @@ pub fn Queue.push(edit self, event: Event) -> ignorable Outcome {
 // summary of all that was refused since the last drain.
 pub fn Queue.drain(edit self, edit batch: Batch) {
   claim never allocates
-  claim identical(@held, old @held)
+  claim identical(@held, old @held) and @backlog.ring.capacity() == (old @backlog).ring.capacity()
+  claim batch.events() + @waiting() == (old self).waiting()
+  claim batch.events().size == min(batch.slots.size, (old self).waiting().size)
+  claim batch.slots.size == old batch.slots.size
+  claim batch.refused == old @refused and @refused == Refusals {}
 
   batch.size = @backlog.drain(edit batch.slots)
   batch.refused = replace(edit @refused, Refusals {})
@@ -130,9 +178,11 @@ inline fn Queue.append(edit self, event: Packed) -> Outcome {
 // What a drain fills in. Make one, and use it for every drain.
 pub type Batch { slots: List<Event>, size: Size = 0, pub readonly refused: Refusals = Refusals {} }
   where size <= slots.size
+  claim @slots.size >= 1
 
 pub fn Batch.new(max_events: Size) -> Batch {
   require max_events >= 1
+  claim result.slots.size == max_events
 
   Batch { slots: List.filled(max_events, Event { time: 0, action: :key_up(0) }) }
 }
@@ -140,22 +190,28 @@ pub fn Batch.new(max_events: Size) -> Batch {
 // The events of the last drain, oldest first.
 pub fn Batch.events(self) -> [Event] { @slots[..@size] }
 
-// These are only for the claims above.
+// These are only for claims, and terms.stet has the rest of their terms.
 
-spec fn pressed_by(action: Action) -> Control? {
-  match action {
-    :key_down(key) => Control.key(key)
-    :button_down(button, _) => Control.button(button)
-    :touch_down(finger, _) => Control.finger(finger)
-    else => none
+// The events that later drains will hand over, oldest first.
+internal spec fn Queue.waiting(self) -> [Event] { @backlog.ring.events }
+
+internal spec fn Queue.is_down(self, input: Input) -> Bool {
+  match input {
+    :key(key) => @held.has(Control.key(key))
+    :button(button) => @held.has(Control.button(button))
+    :finger(finger) => @held.has(Control.finger(finger))
   }
 }
 
-spec fn released_by(action: Action) -> Control? {
-  match action {
-    :key_up(key) => Control.key(key)
-    :button_up(button, _) => Control.button(button)
-    :touch_up(finger, _) | :touch_cancel(finger, _) => Control.finger(finger)
-    else => none
+// What the event counts as, if it's pushed now.
+internal spec fn Queue.reading_of(self, event: Event) -> Event {
+  if event.action is :key_down(key) and @is_down(:key(key)) {
+    return Event { ..event, action: :key_repeat(key) }
   }
+
+  event
+}
+
+spec fn Queue.free_words(self) -> Int {
+  @backlog.ring.capacity() - words_in(@waiting()) - @held.reserved
 }

@@ -1,7 +1,8 @@
 // The terms that the claims are written in. They're about events as an application sees them, and
 // share no code with the queue, so that one slip can't change both. None of this is compiled.
 
-import ./events { Amount, Event, Finger }
+import ./events { Amount, Button, Event, Finger, Key }
+import ./refusals { Refusals }
 
 // The words that an event takes in the ring.
 pub spec fn words_for(event: Event) -> Int {
@@ -18,6 +19,36 @@ pub spec fn words_in(events: [Event]) -> Int {
   claim result >= events.size and (events.size > 0 or result == 0)
 
   events.sum(event => words_for(event))
+}
+
+// Something that can be held down.
+pub spec type Input = key(Key) | button(Button) | finger(Finger)
+
+pub spec fn pressed_by(event: Event) -> Input? {
+  match event.action {
+    :key_down(key) => :key(key)
+    :button_down(button, _) => :button(button)
+    :touch_down(finger, _) => :finger(finger)
+    else => none
+  }
+}
+
+pub spec fn released_by(event: Event) -> Input? {
+  match event.action {
+    :key_up(key) => :key(key)
+    :button_up(button, _) => :button(button)
+    :touch_up(finger, _) | :touch_cancel(finger, _) => :finger(finger)
+    else => none
+  }
+}
+
+// What has to be down for the event to make sense.
+pub spec fn needed_by(event: Event) -> Input? {
+  match event.action {
+    :key_repeat(key) => :key(key)
+    :touch_move(finger, _) => :finger(finger)
+    else => released_by(event)
+  }
 }
 
 pub spec type Mover = pointer | wheel | finger(Finger)
@@ -105,4 +136,20 @@ pub spec fn amount_of(event: Event, modifiers: u8) -> Amount {
 pub spec fn without_amount(event: Event) -> Event {
   :scroll(at, _) = event.action else return event
   Event { ..event, action: :scroll(at, Amount { x: 0, y: 0 }) }
+}
+
+// Whether `after` is the summary `before`, with just this event added to it.
+pub spec fn is_counted(event: Event, before: Refusals, after: Refusals) -> Bool {
+  amount = amount_of(event, event.modifiers)
+  after.presses == before.presses + one_if(pressed_by(event) is not none)
+    and after.repeats == before.repeats + one_if(event.action is :key_repeat(_))
+    and after.releases == before.releases + one_if(released_by(event) is not none)
+    and after.moves == before.moves + one_if(mover(event) is some(:pointer | :finger(_)))
+    and after.scrolls == before.scrolls + one_if(mover(event) is some(:wheel))
+    and after.scroll_x == before.scroll_x + amount.x
+    and after.scroll_y == before.scroll_y + amount.y
+}
+
+spec fn one_if(condition: Bool) -> Int {
+  if condition { 1 } else { 0 }
 }
