@@ -1,7 +1,7 @@
 // Lemmas about `stands_for`, which let the proofs put single merges together.
 
 import ./events { Event }
-import ./terms { View, is_all_motion, is_merge, mover, stands_for }
+import ./terms { View, clicks_in, is_all_motion, is_merge, scrolled, stands_for }
 
 pub proof fn stands_for_itself(events: [Event]) { claim stands_for(events, events) }
 
@@ -37,6 +37,31 @@ pub proof fn merge_stands_for(older: Event, between: [Event], newer: Event, both
     view_of_both(view, [older], between)
     prove view.after_all([older]) == view.after(older)
     motion_keeps_difference(view, view.after(older), between)
+  }
+}
+
+pub proof fn same_clicks_and_totals(a: [Event], b: [Event]) {
+  require stands_for(a, b)
+  claim clicks_in(a) == clicks_in(b)
+  claim every modifiers: u8 { scrolled(a, modifiers) == scrolled(b, modifiers) }
+
+  view_has_clicks_and_totals(0, a)
+  view_has_clicks_and_totals(0, b)
+  prove every modifiers: u8 { scrolled(a, modifiers) == scrolled(b, modifiers) } by {
+    view_has_clicks_and_totals(modifiers, a)
+    view_has_clicks_and_totals(modifiers, b)
+  }
+}
+
+proof fn view_has_clicks_and_totals(modifiers: u8, events: [Event]) {
+  spec view = View { watched: :wheel, modifiers }.after_all(events)
+  claim view.modifiers == modifiers and clicks_in(events) == view.clicks.map(click => click.0)
+  claim scrolled(events, modifiers).0 == view.clicks.sum(click => click.1.x) + view.motion.x
+  claim scrolled(events, modifiers).1 == view.clicks.sum(click => click.1.y) + view.motion.y
+
+  if events.last() is some(last) {
+    view_has_clicks_and_totals(modifiers, events[..events.size - 1])
+    prove events == events[..events.size - 1] + [last]
   }
 }
 

@@ -66,6 +66,8 @@ pub spec fn mover(event: Event) -> Mover? {
 // A "click" is any press, repeat or release, of a key, a button or a finger.
 pub spec fn is_click(event: Event) -> Bool { mover(event) is none }
 
+pub spec fn clicks_in(events: [Event]) -> [Event] { events.filter(event => is_click(event)) }
+
 pub spec fn is_all_motion(events: [Event]) -> Bool {
   every event in events { mover(event) is not none }
 }
@@ -130,6 +132,11 @@ pub spec fn amount_of(event: Event, modifiers: u8) -> Amount {
   } else {
     Amount { x: 0, y: 0 }
   }
+}
+
+// The total of the scrolls that have these modifiers, along each axis.
+pub spec fn scrolled(events: [Event], modifiers: u8) -> (Int, Int) {
+  (events.sum(e => amount_of(e, modifiers).x), events.sum(e => amount_of(e, modifiers).y))
 }
 
 // All of an event that merging has to leave alone.

@@ -1,0 +1,101 @@
+// The promises of SPEC.md, for any pushes and drains in any order. This file is only here for its
+// proofs, and the package's users can't import it.
+
+import ./events { Event }
+import ./input_queue { Batch, Capacity, Queue }
+import ./merging {
+  same_clicks_and_totals, stands_for_between, stands_for_in_turn, stands_for_itself,
+}
+import ./terms {
+  Input, clicks_in, is_click, needed_by, pressed_by, released_by, scrolled, stands_for,
+}
+
+// A real queue, with a record of all that has gone in and come out.
+pub type Session {
+  queue: Queue,
+  pushed: ProofOnly<List<Event>> = proof_only([]),
+  admitted: ProofOnly<List<Event>> = proof_only([]),
+  delivered: ProofOnly<List<Event>> = proof_only([]),
+}
+  claim stands_for(@delivered + @queue.waiting(), @admitted)
+  claim is_paired(clicks_in(@admitted))
+  claim every input: Input {
+    @queue.is_down(input) == leaves_down(clicks_in(@admitted), input)
+  }
+  claim every input: Input {
+    if @queue.is_down(input) { leaves_down(@pushed, input) }
+  }
+
+pub fn Session.new(bytes: Capacity) -> Session {
+  proof stands_for_itself([])
+  Session { queue: Queue.new(bytes) }
+}
+
+pub fn Session.push(edit self, event: Event) {
+  spec before = @queue.waiting()
+  spec taken = @queue.reading_of(event)
+  outcome = @queue.push(event)
+  spec added = if outcome.is_refused() { [] } else { [taken] }
+  proof {
+    stands_for_between(@delivered, @queue.waiting(), before + added, [])
+    stands_for_between([], @delivered + before, @admitted, added)
+    stands_for_in_turn(
+      @delivered + @queue.waiting(),
+      @delivered + before + added,
+      @admitted + added,
+    )
+  }
+
+  prove clicks_in(@admitted + added)
+    == clicks_in(@admitted) + if is_click(taken) { added } else { [] }
+  @pushed = proof_only(@pushed + [event])
+  @admitted = proof_only(@admitted + added)
+}
+
+pub fn Session.drain(edit self, edit batch: Batch) {
+  @queue.drain(edit batch)
+  @delivered = proof_only(@delivered + batch.events())
+}
+
+// The application drains until the queue is empty. It can do so at any point in a session.
+pub fn Session.catch_up(edit self, edit batch: Batch) {
+  claim terminates
+
+  // Whatever the user has let go of, the application has seen released.
+  claim every input: Input {
+    if not leaves_down(@pushed, input) { not leaves_down(clicks_in(@delivered), input) }
+  }
+
+  // It has had each click that was admitted, unchanged, once and in order, and they pair up.
+  claim clicks_in(@delivered) == clicks_in(@admitted) and is_paired(clicks_in(@delivered))
+
+  // No movement or scroll was merged across a click, and the scrolls add up.
+  claim stands_for(@delivered, @admitted)
+  claim every modifiers: u8 {
+    scrolled(@delivered, modifiers) == scrolled(@admitted, modifiers)
+  }
+
+  while not @queue.is_empty() {
+    decreases @queue.waiting().size
+
+    @drain(edit batch)
+  }
+
+  proof same_clicks_and_totals(@delivered, @admitted)
+}
+
+// Whether the last of the input's presses and releases is a press.
+spec fn leaves_down(events: [Event], input: Input) -> Bool {
+  last = events.last() else return false
+  if pressed_by(last) == input { return true }
+  released_by(last) != input and leaves_down(events[..events.size - 1], input)
+}
+
+// Whether only what's up is pressed, and only what's down is repeated or released.
+spec fn is_paired(clicks: [Event]) -> Bool {
+  last = clicks.last() else return true
+  earlier = clicks[..clicks.size - 1]
+  if pressed_by(last) is some(input) and leaves_down(earlier, input) { return false }
+  if needed_by(last) is some(input) and not leaves_down(earlier, input) { return false }
+  is_paired(earlier)
+}
