@@ -27,16 +27,19 @@ pub type Held {
   }
 
 pub fn Held.new(capacity: Size) -> Held {
-  claim result.reserved == 0 and every control: Control { not result.has(control) }
+  claim result.capacity() == capacity and result.reserved == 0
+  claim every control: Control { not result.has(control) }
 
   Held { controls: List.filled(capacity, Control.key(0)) }
 }
 
+pub spec fn Held.capacity(self) -> Int { @controls.size }
+
 pub inline fn Held.has(self, control: Control) -> Bool { @controls[..@size].has(control) }
 
-// The control mustn't be here already, and there has to be room for it.
 pub fn Held.add(edit self, control: Control) {
-  proved require not @has(control)
+  proved require not @has(control) and @reserved < @capacity()
+  claim @capacity() == (old self).capacity()
   claim @reserved == old @reserved + control.release_size()
   claim every other: Control { @has(other) == (other == control or (old self).has(other)) }
 
@@ -47,7 +50,7 @@ pub fn Held.add(edit self, control: Control) {
 
 // Returns whether the control was down.
 pub fn Held.remove(edit self, control: Control) -> Bool {
-  claim result == (old self).has(control)
+  claim result == (old self).has(control) and @capacity() == (old self).capacity()
   claim @reserved == old @reserved - if result { control.release_size() } else { 0 }
   claim every other: Control { @has(other) == (other != control and (old self).has(other)) }
 

@@ -2,6 +2,10 @@
 
 pub module
 
+// A panic or a hang here would take the application's input down.
+must only panic explicitly
+must terminate
+
 import ./backlog { Backlog }
 import ./events
 import ./held { Control, Held }
@@ -44,6 +48,7 @@ pub type Queue {
 }
   // The releases of all that's down fit in the ring.
   claim @backlog.ring.used + @held.reserved <= @backlog.ring.capacity()
+  claim @held.capacity() == @backlog.ring.capacity()
 
 // Allocates all the memory that the queue will ever use.
 pub fn Queue.new(bytes: Capacity) -> Queue {
@@ -67,6 +72,8 @@ pub fn Queue.is_empty(self) -> Bool {
 // Offers the queue an event. You can ignore the outcome, since the next batch counts any refusal.
 pub fn Queue.push(edit self, event: Event) -> ignorable Outcome {
   claim never allocates
+  claim never panics except [refusals.record]  // Its counts overflow after 2^63 refusals.
+  claim terminates
 
   spec before = old self
   spec taken = before.reading_of(event)
@@ -123,6 +130,8 @@ pub fn Queue.push(edit self, event: Event) -> ignorable Outcome {
 // summary of all that was refused since the last drain.
 pub fn Queue.drain(edit self, edit batch: Batch) {
   claim never allocates
+  claim never panics
+  claim terminates
   claim identical(@held, old @held) and @backlog.ring.capacity() == (old @backlog).ring.capacity()
   claim batch.events() + @waiting() == (old self).waiting()
   claim batch.events().size == min(batch.slots.size, (old self).waiting().size)

@@ -52,7 +52,8 @@ pub inline fn pack(event: Event) -> Packed {
 }
 
 pub inline fn Packed.unpack(self) -> Event {
-  claim if @is_valid() { words_for(result) == @size() }
+  proved require @is_valid()
+  claim words_for(result) == @size()
 
   id = u16.wrap(@header >> 16)
   at = Point { x: low(@position), y: high(@position) }
@@ -77,7 +78,8 @@ pub inline fn Packed.unpack(self) -> Event {
 
 // Whether this is a movement or a scroll, which are the events that can be merged.
 pub inline fn Packed.is_motion(self) -> Bool {
-  claim if @is_valid() { result == (mover(@unpack()) is not none) }
+  proved require @is_valid()
+  claim result == (mover(@unpack()) is not none)
 
   @kind() is :move | :touch_move | :scroll
 }
@@ -94,6 +96,7 @@ pub fn Packed.has_same_source(self, other: Packed) -> Bool {
 // Returns one event that stands for two with the same source. Two scrolls have none if their sum
 // doesn't fit, or if their modifiers differ, since scrolling with Ctrl often means zooming.
 pub inline fn merge(older: Packed, newer: Packed) -> Packed? {
+  proved require older.is_valid() and newer.is_valid()
   claim if result is some(both) {
     both.header == newer.header and both.position == newer.position
   }
@@ -103,10 +106,8 @@ pub inline fn merge(older: Packed, newer: Packed) -> Packed? {
       and high(both.amount) == high(older.amount) + high(newer.amount)
   }
 
-  claim if older.is_valid() and newer.is_valid() and newer.is_motion() {
-    if older.has_same_source(newer) and result is some(both) {
-      both.is_valid() and is_merge(older.unpack(), newer.unpack(), both.unpack())
-    }
+  claim if newer.is_motion() and older.has_same_source(newer) and result is some(both) {
+    both.is_valid() and is_merge(older.unpack(), newer.unpack(), both.unpack())
   }
 
   if newer.kind() is not :scroll { return newer }
@@ -116,7 +117,13 @@ pub inline fn merge(older: Packed, newer: Packed) -> Packed? {
   Packed { ..newer, amount: pair(x, y) }
 }
 
-inline fn Packed.kind(self) -> Kind { Kind.all[u8.wrap(@header) >> 2] }
+inline fn Packed.kind(self) -> Kind {
+  require u8.wrap(@header) >> 2 < Kind.all.size
+  claim never panics
+
+  Kind.all[u8.wrap(@header) >> 2]
+}
+
 fn Packed.modifiers(self) -> u8 { u8.wrap(@header >> 8) }
 
 fn header(event: Event, kind: Kind, id: u16) -> u64 {

@@ -14,7 +14,12 @@ pub data Refusals {
 }
 
 // The number of events that were refused.
-pub fn Refusals.total(self) -> Int { @presses + @repeats + @releases + @moves + @scrolls }
+pub fn Refusals.total(self) -> Int {
+  claim result == @presses + @repeats + @releases + @moves + @scrolls
+
+  total = i128(@presses) + @repeats + @releases + @moves + @scrolls
+  Int.of(total) else panic("there are fewer than 2^63 refusals between two drains")
+}
 
 pub fn record(edit refusals: Refusals, action: Action) {
   match action {
