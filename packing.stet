@@ -1,6 +1,6 @@
 // Packs an event into one, two or three 64-bit words.
 //
-//     header    bits 0-1 size in words, 2-7 kind, 8-15 modifiers, 16-31 id, 32-63 time
+//     header    bits 0-1 size in words less one, 2-7 kind, 8-15 modifiers, 16-31 id, 32-63 time
 //     position  x and y, in all but a key's events
 //     amount    x and y, only in a scroll
 
@@ -26,8 +26,8 @@ table Kind     | words: u64 {
   touch_cancel | 2
 }
 
-// The number of words that the event takes.
-pub fn Packed.size(self) -> Size { Int(@header & 3) }
+// The number of words that the event takes. No header can make it 0, so a walk always moves on.
+pub fn Packed.size(self) -> Size { Int(@header & 3) + 1 }
 
 pub inline fn pack(event: Event) -> Packed {
   claim result.is_valid() and result.unpack() == event
@@ -127,7 +127,7 @@ inline fn Packed.kind(self) -> Kind {
 fn Packed.modifiers(self) -> u8 { u8.wrap(@header >> 8) }
 
 fn header(event: Event, kind: Kind, id: u16) -> u64 {
-  tag = kind.words | (u64(Int(kind)) << 2)
+  tag = (kind.words - 1) | (u64(Int(kind)) << 2)
   tag | (u64(event.modifiers) << 8) | (u64(id) << 16) | (u64(event.time) << 32)
 }
 
