@@ -1,19 +1,29 @@
 // Lemmas about `stands_for`, which let the proofs put single merges together.
 
 import ./events { Event }
-import ./terms { View, clicks_in, is_all_motion, is_merge, scrolled, stands_for }
+import ./terms { View, clicks_in, is_all_motion, is_merge, keeps_order, scrolled, stands_for }
 
-pub proof fn stands_for_itself(events: [Event]) { claim stands_for(events, events) }
+pub proof fn stands_for_itself(events: [Event]) {
+  claim stands_for(events, events)
+
+  order_of_itself(events)
+}
 
 pub proof fn stands_for_in_turn(a: [Event], b: [Event], c: [Event]) {
   require stands_for(a, b), stands_for(b, c)
   claim stands_for(a, c)
+
+  order_in_turn(a, b, c)
 }
 
 pub proof fn stands_for_between(before: [Event], a: [Event], b: [Event], after: [Event]) {
   require stands_for(a, b)
   claim stands_for(before + a + after, before + b + after)
 
+  order_of_itself(before)
+  order_of_itself(after)
+  order_of_both(before, before, a, b)
+  order_of_both(before + a, before + b, after, after)
   prove every view: View {
     view.after_all(before + a + after) == view.after_all(before + b + after)
   } by {
@@ -29,6 +39,9 @@ pub proof fn merge_stands_for(older: Event, between: [Event], newer: Event, both
   require is_merge(older, newer, both), is_all_motion(between)
   claim stands_for(between + [both], [older] + between + [newer])
 
+  order_of_itself(between)
+  order_of_both([], [older], between, between)
+  order_of_both(between, [older] + between, [both], [newer])
   prove every view: View {
     view.after_all(between + [both]) == view.after_all([older] + between + [newer])
   } by {
@@ -85,4 +98,34 @@ proof fn motion_keeps_difference(a: View, b: View, events: [Event]) {
   claim if a.motion.newest == b.motion.newest { a2.motion.newest == b2.motion.newest }
 
   if events.size > 0 { motion_keeps_difference(a, b, events[..events.size - 1]) }
+}
+
+proof fn order_of_itself(events: [Event]) {
+  claim keeps_order(events, events)
+
+  if events.size > 0 { order_of_itself(events[..events.size - 1]) }
+}
+
+proof fn order_in_turn(a: [Event], b: [Event], c: [Event]) {
+  claim if keeps_order(a, b) and keeps_order(b, c) { keeps_order(a, c) }
+
+  if a.size > 0 and b.size > 0 and c.size > 0 {
+    order_in_turn(a, b, c[..c.size - 1])
+    order_in_turn(a, b[..b.size - 1], c[..c.size - 1])
+    order_in_turn(a[..a.size - 1], b[..b.size - 1], c[..c.size - 1])
+  }
+}
+
+proof fn order_of_both(a: [Event], all_a: [Event], b: [Event], all_b: [Event]) {
+  claim if keeps_order(a, all_a) and keeps_order(b, all_b) { keeps_order(a + b, all_a + all_b) }
+
+  if all_b.size > 0 {
+    earlier = all_b[..all_b.size - 1]
+    prove (all_a + all_b)[..(all_a + all_b).size - 1] == all_a + earlier
+    order_of_both(a, all_a, b, earlier)
+    if b.size > 0 {
+      prove (a + b)[..(a + b).size - 1] == a + b[..b.size - 1]
+      order_of_both(a, all_a, b[..b.size - 1], earlier)
+    }
+  }
 }

@@ -7,7 +7,7 @@ import ./merging {
   same_clicks_and_totals, stands_for_between, stands_for_in_turn, stands_for_itself,
 }
 import ./terms {
-  Input, clicks_in, is_click, needed_by, pressed_by, released_by, scrolled, stands_for,
+  Input, clicks_in, is_click, keeps_order, needed_by, pressed_by, released_by, scrolled, stands_for,
 }
 
 // A real queue, with a record of all that has gone in and come out.
@@ -68,6 +68,9 @@ pub fn Session.catch_up(edit self, edit batch: Batch) {
 
   // It has had each click that was admitted, unchanged, once and in order, and they pair up.
   claim clicks_in(@delivered) == clicks_in(@admitted) and is_paired(clicks_in(@delivered))
+
+  // Nothing arrived twice or out of order.
+  claim keeps_order(@delivered, @admitted)
 
   // No movement or scroll was merged across a click, and the scrolls add up.
   claim stands_for(@delivered, @admitted)

@@ -92,7 +92,19 @@ pub spec fn is_merge(older: Event, newer: Event, both: Event) -> Bool {
 pub spec fn stands_for(merged: [Event], originals: [Event]) -> Bool {
   opaque
 
-  every view: View { view.after_all(merged) == view.after_all(originals) }
+  keeps_order(merged, originals)
+    and every view: View { view.after_all(merged) == view.after_all(originals) }
+}
+
+// Whether `kept` is `all` with some events left out, apart from the amounts of its scrolls. So
+// nothing in it is made up, repeated or out of order.
+pub spec fn keeps_order(kept: [Event], all: [Event]) -> Bool {
+  last_kept = kept.last() else return true
+  last = all.last() else return false
+  earlier = all[..all.size - 1]
+  keeps_order(kept, earlier)
+    or (without_amount(last_kept) == without_amount(last)
+      and keeps_order(kept[..kept.size - 1], earlier))
 }
 
 // What an application knows of one mover, and of the scrolls with one state of the modifiers.
