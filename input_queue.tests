@@ -193,6 +193,17 @@ test "a zoom isn't added to a plain scroll" {
     == [Event { time: 5, action: scroll(6) }, Event { time: 9, action: scroll(4), modifiers: 1 }]
 }
 
+// NOTES.md asks whether it should be so.
+test "movements aren't merged past a scroll that had to stay apart" {
+  zoom = Event { time: 0, action: scroll(1), modifiers: 1 }
+  var queue = Queue.new(80)
+  queue.send_all([:move(at(1)), scroll(1)])
+  queue.push(zoom)
+  queue.send_all([:move(at(2)), :move(at(3))])
+  expect queue.send(:key_down(1)) == :no_room
+  expect queue.next_batch().actions() == [:move(at(1)), scroll(1), zoom.action, :move(at(3))]
+}
+
 test "a scroll that has been drained isn't added to again" {
   var queue = Queue.new(48)
   queue.send_all([scroll(1), scroll(2), scroll(3), :move(at(1))])

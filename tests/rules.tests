@@ -1,7 +1,7 @@
 // Checks the rules in NOTES.md from the application's side, by comparing what was sent with what
 // arrived. Unlike the plain version, these tests know nothing of when or how the queue merges.
 
-import input_queue { Action, Batch, Event, Point, Queue, Refusals }
+import input_queue { Action, Amount, Batch, Event, Point, Queue, Refusals }
 import ./sessions { Words, control, is_press, is_release, mover, session }
 
 data Run {
@@ -127,7 +127,7 @@ test "no flood of motion costs a keystroke" {
   for n in 0..each(1, 19, 20, 21, 5000) {
     action: Action = match n % 12 {
       10 => :move(at)
-      11 => :scroll(at, input_queue.Amount { x: 0, y: 120 })
+      11 => :scroll(at, Amount { x: 0, y: 120 })
       else => :touch_move(u16(n % 12), at)
     }
 
@@ -136,4 +136,37 @@ test "no flood of motion costs a keystroke" {
 
   run.push(edit queue, Event { time: 0, action: :key_down(30) })
   expect run.refused.is_empty()
+}
+
+// Gives a session's scrolls one state of the modifiers and small amounts, so that any two can
+// merge.
+fn mergeable(event: Event) -> Event {
+  :scroll(at, amount) = event.action else return event
+  Event { time: event.time, action: :scroll(at, Amount { x: amount.x % 100, y: amount.y % 100 }) }
+}
+
+fn peek(queue: Queue, max_events: Size) -> List<Event> {
+  var spare = copy queue, run = Run {}
+  run.drain(edit spare, max_events)
+  run.delivered
+}
+
+test "nothing is refused for room while two neighbors could merge" (words: Words, seed: u32) {
+  var queue = Queue.new(8 * words), run = Run {}
+  for step in session(seed) {
+    match step {
+      :drain(max_events) => run.drain(edit queue, max_events)
+      :push(event) => if queue.push(mergeable(event)) == :no_room {
+        var moved = Set<Text>()
+        for each_event in peek(queue, words) + [event] {
+          if mover(each_event.action) is some(name) {
+            expect not moved.has(name)
+            moved.add(name)
+          } else {
+            moved.clear()
+          }
+        }
+      }
+    }
+  }
 }
