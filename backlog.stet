@@ -5,7 +5,7 @@
 // in a stall, however long the stall is.
 
 import ./events { Event }
-import ./merging { merge_stands_for, stands_for_between, stands_for_in_turn, stands_for_itself }
+import ./merging { merge_in_run, stands_for_between, stands_for_in_turn, stands_for_itself }
 import ./packing { Packed, max_words }
 import ./ring { Place, Ring }
 import ./terms { is_all_motion, mover, stands_for, words_in }
@@ -54,12 +54,10 @@ pub inline fn Backlog.add(edit self, event: Packed, keep_free: Int) -> Added {
   claim if result is :queued { @ring.events.last() == event.unpack() }
 
   spec before = @ring.events
-  proof stands_for_itself(before)
   if not @is_merging {
     if @fits(event, keep_free) {
       @ring.push(event)
       @run_start = proof_only(@ring.events.size)
-      proof stands_for_itself(@ring.events)
       return :queued
     }
 
@@ -76,7 +74,6 @@ pub inline fn Backlog.add(edit self, event: Packed, keep_free: Int) -> Added {
       middle[start..] + [event.unpack()],
       [],
     )
-    prove stands_for(@ring.events, middle + [event.unpack()])
     stands_for_between([], middle, before, [event.unpack()])
     stands_for_in_turn(@ring.events, middle + [event.unpack()], before + [event.unpack()])
   }
@@ -95,7 +92,6 @@ pub fn Backlog.drain(edit self, edit out: [Event]) -> Size {
   while size < out.size and @ring.used > 0 {
     invariant 0 <= size <= min(out.size, before.events.size)
     invariant out[..size] == before.events[..size] and @ring.events == before.events[size..]
-    invariant @ring.used <= before.used and @ring.capacity() == before.capacity()
 
     out[size] = @ring.pop().unpack()
     size += 1
@@ -117,19 +113,18 @@ fn Backlog.start_merging(edit self) {
 
   spec before = @ring
   spec var left = @ring.events.size
-  proof stands_for_itself(before.events)
   @is_merging = true
   var unvisited = @ring.used
   while unvisited > 0 {
-    invariant @is_merging and 0 <= left <= @run_start
-    invariant unvisited == words_in(@ring.events[..left])
-    invariant @ring.used <= before.used and @ring.capacity() == before.capacity()
+    // The first `left` events are still to be visited, and the run never reaches back to them.
+    invariant unvisited == words_in(@ring.events[..left]) and 0 <= left <= @run_start
+
+    // The visited events are the older ones, though they're at the back for now.
     invariant stands_for(@ring.events[left..] + @ring.events[..left], before.events)
     decreases unvisited
 
     spec was = @ring.events
     event = @ring.pop()
-    prove @ring.events[@run_start - 1..] == was[@run_start..]
     @run_start = proof_only(@run_start - 1)
     unvisited -= event.size()
     spec left -= 1
@@ -137,13 +132,10 @@ fn Backlog.start_merging(edit self) {
     spec popped = @ring.events
     spec start = @run_start
     added = @add_or_merge(event, keep_free: 0)
-    prove added is not :no_room
-    prove @ring.events[..left] == popped[..left]
+    prove added is not :no_room  // So no event is lost.
     proof {
       run = popped[start..] + [event.unpack()]
       stands_for_between(popped[left..start], @ring.events[start..], run, popped[..left])
-      prove popped[left..start] + run + popped[..left] == was[left + 1..] + was[..left + 1]
-      prove popped[left..start] + @ring.events[start..] == @ring.events[left..]
       stands_for_in_turn(
         @ring.events[left..] + @ring.events[..left],
         was[left + 1..] + was[..left + 1],
@@ -187,21 +179,7 @@ inline fn Backlog.add_or_merge(edit self, event: Packed, keep_free: Int) -> Adde
       if packing.merge(@ring.get(place), event) is some(merged) {
         // It has the newer event's time, so it takes that one's place in the order too.
         @ring.replace_at_end(place, merged)
-        proof {
-          (older, between) = (before[place.index], before[place.index + 1..])
-          untouched = before[@run_start..place.index]
-          merge_stands_for(older, between, event.unpack(), merged.unpack())
-          stands_for_between(
-            untouched,
-            between + [merged.unpack()],
-            [older] + between + [event.unpack()],
-            [],
-          )
-          prove @ring.events[@run_start..] == untouched + (between + [merged.unpack()])
-          prove before[@run_start..] + [event.unpack()]
-            == untouched + ([older] + between + [event.unpack()])
-        }
-
+        proof merge_in_run(before, @run_start, place.index, event.unpack(), merged.unpack())
         return :merged
       }
 
@@ -230,6 +208,7 @@ inline fn Backlog.find_in_run(self, event: Packed) -> Place? {
   var offset = @ring.used - @run
   spec var index = @run_start
   while offset < @ring.used {
+    // The offset is always at the start of one of the run's events, or at the end.
     invariant @run_start <= index <= @ring.events.size and offset == words_in(@ring.events[..index])
     decreases @ring.used - offset
 

@@ -116,8 +116,5 @@ pub proof fn has_both(circle: Circle, offset: Int, a: [Event], b: [Event]) {
   claim circle.has_all(offset, a + b)
     == (circle.has_all(offset, a) and circle.has_all(offset + words_in(a), b))
 
-  if a.size > 0 {
-    has_both(circle, offset + words_for(a[0]), a[1..], b)
-    prove (a + b)[1..] == a[1..] + b
-  }
+  if a.size > 0 { has_both(circle, offset + words_for(a[0]), a[1..], b) }
 }

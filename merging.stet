@@ -3,11 +3,7 @@
 import ./events { Event }
 import ./terms { View, clicks_in, is_all_motion, is_merge, keeps_order, scrolled, stands_for }
 
-pub proof fn stands_for_itself(events: [Event]) {
-  claim stands_for(events, events)
-
-  order_of_itself(events)
-}
+pub proof fn stands_for_itself(events: [Event]) { claim stands_for(events, events) }
 
 pub proof fn stands_for_in_turn(a: [Event], b: [Event], c: [Event]) {
   require stands_for(a, b), stands_for(b, c)
@@ -23,29 +19,39 @@ pub proof fn stands_for_between(before: [Event], a: [Event], b: [Event], after: 
   order_of_itself(before)
   order_of_itself(after)
   order_of_both(before, before, a, b)
-  order_of_both(before + a, before + b, after, after)
+  order_of_both(before + a, before + b, after, after)  // The order is kept a part at a time.
   prove every view: View {
     view.after_all(before + a + after) == view.after_all(before + b + after)
   } by {
-    view_of_both(view, before + a, after)
-    view_of_both(view, before + b, after)
+    // Both sides reach the same view before `after`, and go on alike from there.
     view_of_both(view, before, a)
     view_of_both(view, before, b)
+    view_of_both(view, before + a, after)
+    view_of_both(view, before + b, after)
   }
 }
 
+// The event at `at` is taken out of the motion that begins at `start`, and merged with a newer one.
+pub proof fn merge_in_run(events: [Event], start: Int, at: Int, newer: Event, both: Event) {
+  require 0 <= start <= at < events.size, is_all_motion(events[start..])
+  require is_merge(events[at], newer, both)
+  claim stands_for((events.without(at) + [both])[start..], events[start..] + [newer])
+
+  between = events[at + 1..]
+  merge_stands_for(events[at], between, newer, both)
+  stands_for_between(events[start..at], between + [both], [events[at]] + between + [newer], [])
+}
+
 // A merge goes unnoticed if there's only motion between the two events.
-pub proof fn merge_stands_for(older: Event, between: [Event], newer: Event, both: Event) {
+proof fn merge_stands_for(older: Event, between: [Event], newer: Event, both: Event) {
   require is_merge(older, newer, both), is_all_motion(between)
   claim stands_for(between + [both], [older] + between + [newer])
 
   order_of_itself(between)
   order_of_both([], [older], between, between)
-  order_of_both(between, [older] + between, [both], [newer])
   prove every view: View {
     view.after_all(between + [both]) == view.after_all([older] + between + [newer])
   } by {
-    view_of_both(view, between, [both])
     view_of_both(view, [older] + between, [newer])
     view_of_both(view, [older], between)
     prove view.after_all([older]) == view.after(older)
@@ -74,17 +80,13 @@ proof fn view_has_clicks_and_totals(modifiers: u8, events: [Event]) {
 
   if events.last() is some(last) {
     view_has_clicks_and_totals(modifiers, events[..events.size - 1])
-    prove events == events[..events.size - 1] + [last]
   }
 }
 
 proof fn view_of_both(view: View, a: [Event], b: [Event]) {
   claim view.after_all(a + b) == view.after_all(a).after_all(b)
 
-  if b.size > 0 {
-    view_of_both(view, a, b[..b.size - 1])
-    prove (a + b)[..(a + b).size - 1] == a + b[..b.size - 1]
-  }
+  if b.size > 0 { view_of_both(view, a, b[..b.size - 1]) }
 }
 
 proof fn motion_keeps_difference(a: View, b: View, events: [Event]) {
@@ -121,11 +123,7 @@ proof fn order_of_both(a: [Event], all_a: [Event], b: [Event], all_b: [Event]) {
 
   if all_b.size > 0 {
     earlier = all_b[..all_b.size - 1]
-    prove (all_a + all_b)[..(all_a + all_b).size - 1] == all_a + earlier
     order_of_both(a, all_a, b, earlier)
-    if b.size > 0 {
-      prove (a + b)[..(a + b).size - 1] == a + b[..b.size - 1]
-      order_of_both(a, all_a, b[..b.size - 1], earlier)
-    }
+    if b.size > 0 { order_of_both(a, all_a, b[..b.size - 1], earlier) }
   }
 }

@@ -88,6 +88,8 @@ pub inline fn Packed.is_motion(self) -> Bool {
 pub fn Packed.has_same_source(self, other: Packed) -> Bool {
   claim if @is_valid() and other.is_valid() and other.is_motion() {
     result == (mover(@unpack()) == mover(other.unpack()))
+  } by {
+    cases other.kind(), @kind()
   }
 
   ((@header ^ other.header) & 0xffff_00ff) == 0

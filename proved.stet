@@ -3,9 +3,7 @@
 
 import ./events { Event }
 import ./input_queue { Batch, Capacity, Queue }
-import ./merging {
-  same_clicks_and_totals, stands_for_between, stands_for_in_turn, stands_for_itself,
-}
+import ./merging { same_clicks_and_totals, stands_for_between, stands_for_in_turn }
 import ./terms {
   Input, clicks_in, is_click, keeps_order, needed_by, pressed_by, released_by, scrolled, stands_for,
 }
@@ -26,10 +24,7 @@ pub type Session {
     if @queue.is_down(input) { leaves_down(@pushed, input) }
   }
 
-pub fn Session.new(bytes: Capacity) -> Session {
-  proof stands_for_itself([])
-  Session { queue: Queue.new(bytes) }
-}
+pub fn Session.new(bytes: Capacity) -> Session { Session { queue: Queue.new(bytes) } }
 
 pub fn Session.push(edit self, event: Event) {
   spec before = @queue.waiting()
@@ -38,7 +33,6 @@ pub fn Session.push(edit self, event: Event) {
   spec added = if outcome.is_refused() { [] } else { [taken] }
   proof {
     stands_for_between(@delivered, @queue.waiting(), before + added, [])
-    stands_for_between([], @delivered + before, @admitted, added)
     stands_for_in_turn(
       @delivered + @queue.waiting(),
       @delivered + before + added,

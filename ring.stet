@@ -90,11 +90,8 @@ pub inline fn Ring.replace_at_end(edit self, place: Place, event: Packed) {
   spec later = @events[index + 1..]
   spec before = @circle
   proof has_both(@circle, 0, earlier, @events[index..])
-  prove @events[index..][1..] == later
-  prove @used == offset + event.size() + words_in(later)
   close_gap(edit @circle, offset, event.size(), @used, proof_only(later))
   proof all_move(@circle, before, 0, offset, 0, 0, earlier)
-  proof has_both(@circle, 0, earlier, later)
   spec closed = @circle
   @circle.write(@used - event.size(), event)
   proof {
@@ -127,14 +124,12 @@ inline fn close_gap(
   var gap = offset
   spec var moved = 0
   while gap + size < end {
-    invariant circle.capacity == first.capacity and circle.keeps(first, 0, offset)
     invariant 0 <= moved <= later.size and gap == offset + words_in(later[..moved])
     invariant circle.has_all(offset, later[..moved]) and circle.has_all(gap + size, later[moved..])
     decreases end - gap
 
     next = circle.read(gap + size)
     prove moved < later.size and next.holds(later[moved])
-    prove later[moved..][1..] == later[moved + 1..]
     prove end == gap + size + next.size() + words_in(later[moved + 1..])
     spec before = circle
     circle.write(gap, next)
@@ -150,12 +145,9 @@ inline fn close_gap(
         later[moved + 1..],
       )
       has_both(circle, offset, later[..moved], [later[moved]])
-      prove later[..moved + 1] == later[..moved] + [later[moved]]
     }
 
     gap += next.size()
     spec moved += 1
   }
-
-  prove moved == later.size
 }
