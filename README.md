@@ -90,18 +90,36 @@ are down, and one push in each stall goes over the whole ring to merge it.
 
 ## What's proved
 
-These hold for every call that returns.
+These hold for a ring of any size, and any pushes and drains in any order. A "click" here is any
+press, repeat or release. The claims are on `push` and `drain` in input_queue.stet, and on a whole
+session in proved.stet. terms.stet defines their terms.
 
-- A press that's admitted stays down until its release is pushed, and that release is never refused.
-- The ring always has room for the releases of all that's down.
-- Packing an event and unpacking it gives the same event.
-- When two scrolls are merged, the result's amount is their exact sum.
-- `push` and `drain` never allocate.
+- **Nothing sticks.** The release of an admitted press is never refused. Once you've drained the
+  queue, you've been given a release for each press that you were given, if one was pushed after it.
+  You never get a release or a repeat without its press, or two presses with no release between.
+- **Clicks land where they happened.** Each admitted click is delivered once, in order and
+  unchanged, except that a key's second press becomes a repeat. Between any two clicks, you get the
+  newest admitted movement of the pointer and of each finger, and the newest scroll's position.
+- **Scrolling adds up.** Between any two clicks, and so over a session, the delivered scrolls add up
+  exactly to the admitted ones, for each state of the modifiers.
+- **Order is kept.** What's delivered is what was admitted, in that order and with only some motion
+  left out, apart from the amounts of merged scrolls.
+- **A refusal has its reason.** `not_down` and `already_down` come exactly when the table above
+  says, and `no_room` only if the event doesn't fit beside what's waiting and the releases that are
+  owed. Each refusal is counted under its kind, in the next drain's summary and no other.
+- **A drain** hands over the oldest events, until the batch is full or the queue is empty.
+- **`push` and `drain` always end, and never allocate.** `drain` never panics, and `push` only would
+  if a count overflowed, after 2^63 refusals with no drain.
+
+`stet add` still reports some guards and a call of `panic`, since it doesn't use the claims. They
+rule out all but those counts, and their sum in `Refusals.total`.
 
 ## What's only tested
 
-That admitted events, releases included, come out of the ring once and in order. That nothing is
-merged across a click, that scroll totals hold over a whole session, that nothing is refused while
-merging would make room, and that the summary is right. The tests check these on generated
-sessions, both directly and against a plain version of the queue. Indexes and counters are checked
-at run time.
+The proofs say that merging does no harm, but not how much of it is done. So it's only tested that
+nothing is merged until the ring fills or after it has been emptied, that a stretch then shrinks as
+far as "Merging" says, and that nothing is refused for room which that would free. So is the choice
+between `queued` and `merged` for motion. The tests check these on generated sessions, directly and
+against a plain version of the queue. Sharing a queue behind a lock is only tested too.
+
+The sizes that you give `Queue.new` and `Batch.new` are checked at run time, and a bad one panics.
