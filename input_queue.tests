@@ -193,15 +193,29 @@ test "a zoom isn't added to a plain scroll" {
     == [Event { time: 5, action: scroll(6) }, Event { time: 9, action: scroll(4), modifiers: 1 }]
 }
 
-// NOTES.md asks whether it should be so.
-test "movements aren't merged past a scroll that had to stay apart" {
-  zoom = Event { time: 0, action: scroll(1), modifiers: 1 }
+// Two scrolls that can't be added up, since the second is a zoom or their sum would overflow.
+fn Queue.send_separate_scrolls(edit self) -> List<Action> {
+  (second, modifiers) = each((scroll(1), u8(1)), (scroll(i32.max_value()), u8(0)))
+  expect @send(scroll(1)) == :queued
+  expect @push(Event { time: 0, action: second, modifiers }) == :queued
+  [scroll(1), second]
+}
+
+test "movements on both sides of scrolls that stay apart don't cost a keystroke" {
   var queue = Queue.new(80)
-  queue.send_all([:move(at(1)), scroll(1)])
-  queue.push(zoom)
+  queue.send_all([:move(at(1))])
+  scrolls = queue.send_separate_scrolls()
   queue.send_all([:move(at(2)), :move(at(3))])
-  expect queue.send(:key_down(1)) == :no_room
-  expect queue.next_batch().actions() == [:move(at(1)), scroll(1), zoom.action, :move(at(3))]
+  expect queue.send(:key_down(1)) == :queued
+  expect queue.next_batch().actions() == scrolls + [:move(at(3)), :key_down(1)]
+}
+
+test "the pointer keeps moving in a full ring, after scrolls that stay apart" {
+  var queue = Queue.new(64)
+  queue.send_all([:move(at(1))])
+  scrolls = queue.send_separate_scrolls()
+  expect queue.send(:move(at(2))) == :merged
+  expect queue.next_batch().actions() == scrolls + [:move(at(2))]
 }
 
 test "a scroll that has been drained isn't added to again" {
