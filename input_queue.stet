@@ -13,7 +13,8 @@ import ./merging { stands_for_itself }
 import ./packing { Packed, pack }
 import ./refusals
 import ./terms {
-  Input, is_click, is_counted, needed_by, pressed_by, released_by, stands_for, words_for, words_in,
+  Input, is_click, is_counted, is_thinned, needed_by, pressed_by, released_by, stands_for,
+  words_for, words_in,
 }
 
 pub type Event = events.Event
@@ -101,6 +102,9 @@ pub fn Queue.push(edit self, event: Event) -> ignorable Outcome {
   claim if result is :no_room {
     before.free_words() <= @free_words() < words_for(event) * if is_press { 2 } else { 1 }
   }
+
+  // Waving the mouse costs nothing: there's no refusal while a movement could be merged away.
+  claim if result is :no_room { is_thinned(@waiting() + [taken]) }
 
   // Room is reserved for the releases that are owed, and for nothing else.
   spec newly_owed = if is_press { 1 } else if released_by(event) is not none { -1 } else { 0 }

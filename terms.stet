@@ -63,6 +63,8 @@ pub spec fn mover(event: Event) -> Mover? {
   }
 }
 
+pub spec fn is_movement(event: Event) -> Bool { mover(event) is some(:pointer | :finger(_)) }
+
 // A "click" is any press, repeat or release, of a key, a button or a finger.
 pub spec fn is_click(event: Event) -> Bool { mover(event) is none }
 
@@ -70,6 +72,21 @@ pub spec fn clicks_in(events: [Event]) -> [Event] { events.filter(event => is_cl
 
 pub spec fn is_all_motion(events: [Event]) -> Bool {
   every event in events { mover(event) is not none }
+}
+
+// Whether the pointer and each finger have at most one movement between any two clicks, so that
+// merging movements would free no room.
+pub spec fn is_thinned(events: [Event]) -> Bool {
+  last = events.last() else return true
+  earlier = events[..events.size - 1]
+  if is_movement(last) and mover(last) is some(who) and has_moved(earlier, who) { return false }
+  is_thinned(earlier)
+}
+
+// Whether the mover has an event after the last click.
+pub spec fn has_moved(events: [Event], who: Mover) -> Bool {
+  last = events.last() else return false
+  mover(last) == who or (not is_click(last) and has_moved(events[..events.size - 1], who))
 }
 
 // Whether `both` can stand for two motions of one mover. It's the newer one, but if they're scrolls
@@ -163,7 +180,7 @@ pub spec fn is_counted(event: Event, before: Refusals, after: Refusals) -> Bool 
   after.presses == before.presses + one_if(pressed_by(event) is not none)
     and after.repeats == before.repeats + one_if(event.action is :key_repeat(_))
     and after.releases == before.releases + one_if(released_by(event) is not none)
-    and after.moves == before.moves + one_if(mover(event) is some(:pointer | :finger(_)))
+    and after.moves == before.moves + one_if(is_movement(event))
     and after.scrolls == before.scrolls + one_if(mover(event) is some(:wheel))
     and after.scroll_x == before.scroll_x + amount.x
     and after.scroll_y == before.scroll_y + amount.y

@@ -3,12 +3,9 @@
 import input_queue { Action, Amount, Batch, Event, Outcome, Queue, Refusals }
 import ./sessions { Step, Words, control, is_press, is_release, mover, session }
 
-// Events can only be merged if they're in the same group.
-data Entry { event: Event, group: Int }
-
 type PlainQueue {
   bytes: Int,
-  entries: List<Entry> = [],
+  events: List<Event> = [],
   release_bytes: Map<Text, Int> = Map(),  // For each control that's down.
   is_merging: Bool = false,
   refused: List<Action> = [],
@@ -30,24 +27,22 @@ fn combined(older: Event, newer: Event) -> Event? {
   Event { ..newer, action: :scroll(at, sum) }
 }
 
+// While merging, motion is combined with its source's newest event, unless a click is between them.
 fn PlainQueue.append(edit self, event: Event) {
-  var group = Int(0), newest = event
-  if @entries.last() is some(last) {
-    is_neighbor = mover(last.event.action) is not none and mover(event.action) is not none
-    group = if is_neighbor { last.group } else { last.group + 1 }
-  }
-
-  twin = @entries.find_where(e => e.group == group and mover(e.event.action) == mover(event.action))
-  if @is_merging and twin is some(at) {
-    if combined(@entries[at].event, event) is some(both) {
-      _ = @entries.remove(at)
+  source = mover(event.action)
+  found = @events.find_last_where(e => mover(e.action) is none or mover(e.action) == source)
+  var newest = event
+  if @is_merging
+      and source is not none
+      and found is some(at)
+      and mover(@events[at].action) == source {
+    if combined(@events[at], event) is some(both) {
+      _ = @events.remove(at)
       newest = both
-    } else {
-      group += 1
     }
   }
 
-  @entries.push(Entry { event: newest, group })
+  @events.push(newest)
 }
 
 // Adds the event to a copy, and keeps the copy if everything in it fits.
@@ -59,9 +54,9 @@ fn PlainQueue.try_adding(edit self, event: Event) -> Outcome {
     if is_release(event.action) { _ = next.release_bytes.swap_remove(name) }
   }
 
-  needed = next.entries.sum(e => bytes_of(e.event.action)) + next.release_bytes.values().sum()
+  needed = next.events.sum(e => bytes_of(e.action)) + next.release_bytes.values().sum()
   if needed > @bytes { return :no_room }
-  outcome: Outcome = if next.entries.size > @entries.size { :queued } else { :merged }
+  outcome: Outcome = if next.events.size > @events.size { :queued } else { :merged }
   self = next
   outcome
 }
@@ -86,7 +81,7 @@ fn PlainQueue.add(edit self, event: Event) -> Outcome {
   var outcome = @try_adding(event)
   if outcome == :no_room and not @is_merging {
     @is_merging = true
-    for entry in replace(edit @entries, []) { @append(entry.event) }
+    for queued in replace(edit @events, []) { @append(queued) }
     outcome = @try_adding(event)
   }
 
@@ -95,9 +90,9 @@ fn PlainQueue.add(edit self, event: Event) -> Outcome {
 }
 
 fn PlainQueue.drain(edit self, max_events: Size) -> (List<Event>, Refusals) {
-  events = @entries.first_items(max_events).map(entry => entry.event)
-  @entries.remove_range(0, events.size)
-  if @entries.is_empty() { @is_merging = false }
+  events = copy @events.first_items(max_events)
+  @events.remove_range(0, events.size)
+  if @events.is_empty() { @is_merging = false }
   (events, summary(replace(edit @refused, [])))
 }
 
@@ -128,7 +123,7 @@ fn compare(words: Words, steps: [Step]) {
       }
     }
 
-    expect queue.is_empty() == plain.entries.is_empty()
+    expect queue.is_empty() == plain.events.is_empty()
   }
 }
 

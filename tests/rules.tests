@@ -138,11 +138,10 @@ test "no flood of motion costs a keystroke" {
   expect run.refused.is_empty()
 }
 
-// Gives a session's scrolls one state of the modifiers and small amounts, so that any two can
-// merge.
-fn mergeable(event: Event) -> Event {
+// Makes a session's scrolls small, so that no sum of them overflows.
+fn with_small_amount(event: Event) -> Event {
   :scroll(at, amount) = event.action else return event
-  Event { time: event.time, action: :scroll(at, Amount { x: amount.x % 100, y: amount.y % 100 }) }
+  Event { ..event, action: :scroll(at, Amount { x: amount.x % 100, y: amount.y % 100 }) }
 }
 
 fn peek(queue: Queue, max_events: Size) -> List<Event> {
@@ -156,14 +155,17 @@ test "nothing is refused for room while two neighbors could merge" (words: Words
   for step in session(seed) {
     match step {
       :drain(max_events) => run.drain(edit queue, max_events)
-      :push(event) => if queue.push(mergeable(event)) == :no_room {
-        var moved = Set<Text>()
+      :push(event) => if queue.push(with_small_amount(event)) == :no_room {
+        var newest = Map<Text, Event>()  // Each source's, since the last click.
         for each_event in peek(queue, words) + [event] {
           if mover(each_event.action) is some(name) {
-            expect not moved.has(name)
-            moved.add(name)
+            if newest.get(name) is some(older) {
+              expect name == "wheel" and older.modifiers != each_event.modifiers
+            }
+
+            newest[name] = each_event
           } else {
-            moved.clear()
+            newest.clear()
           }
         }
       }
