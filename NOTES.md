@@ -8,11 +8,6 @@
   during one stall can all land on the second.
 - **Does a refused click keep movements apart?** Here it doesn't. The application never sees that
   click, and keeping them apart in a full ring would lose the pointer's newest position.
-- **Should movements merge past a scroll that can't be merged?** Here they don't. If two scrolls
-  with no click between differ in their modifiers, or their sum overflows, the second starts a new
-  stretch, as README.md says. So each such scroll can strand one movement of the pointer and of each
-  finger, and a keystroke can be refused for that room. Rule 6 holds only within a stretch. Merging
-  past them would have each push search all such scrolls in the ring.
 
 ## Rules that must always hold
 1. No key, button or finger sticks: once I let go, a press that was delivered gets its release,

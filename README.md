@@ -59,8 +59,9 @@ what's down.
 Every event is kept as it came until one doesn't fit. From then until you've emptied the queue,
 each stretch of motion between presses, repeats and releases shrinks to the pointer's newest
 movement, each finger's newest movement, and one scroll. That scroll has the sum of the amounts,
-and the newest time and position. A scroll starts a new stretch if its modifiers differ from the
-last one's, or if the sum wouldn't fit in 32 bits.
+and the newest time and position. A scroll stays apart from the last one if their modifiers differ,
+or if the sum wouldn't fit in 32 bits, and later scrolls are added to it. Movements still merge past
+both.
 
 ## Refusals
 
@@ -86,7 +87,9 @@ tests/threads.tests does.
 
 Pushing and draining an event took 8 to 35 ns on a shared Xeon, depending on the kind of input and
 how busy the machine was (bench/main.stet). A push takes longer the more keys, buttons and fingers
-are down, and one push in each stall goes over the whole ring to merge it.
+are down, and one push in each stall goes over the whole ring to merge it. If the pointer or a finger
+has moved and then rests, another's movement may have to search past each scroll that has stayed
+apart since. With a ring full of those, the longest push took 0.03 ms at 4 KB, and 1.6 s at 1 MB.
 
 ## What's proved
 

@@ -18,10 +18,17 @@ pub type Backlog {
   // This run has at most one event from each source.
   run: Int = 0,
   run_start: ProofOnly<Int> = proof_only(0),  // The number of events before the run.
+
+  // A scroll that can't be added to the last one starts a new run. A movement may still be merged
+  // with an older one, so it reaches this much further back, to any movement since the last click.
+  reach: Int = 0,
+  reach_start: ProofOnly<Int> = proof_only(0),
 }
-  claim 0 <= @run_start <= @ring.events.size and @run == words_in(@ring.events[@run_start..])
-  claim is_all_motion(@ring.events[@run_start..])
-  claim @is_merging or @run == 0
+  claim 0 <= @reach_start <= @run_start <= @ring.events.size
+  claim @run == words_in(@ring.events[@run_start..])
+  claim @reach + @run == words_in(@ring.events[@reach_start..])
+  claim is_all_motion(@ring.events[@reach_start..])
+  claim @is_merging or @reach + @run == 0
 
 pub type Added = queued | merged | no_room
 
@@ -58,6 +65,7 @@ pub inline fn Backlog.add(edit self, event: Packed, keep_free: Int) -> Added {
     if @fits(event, keep_free) {
       @ring.push(event)
       @run_start = proof_only(@ring.events.size)
+      @reach_start = @run_start
       return :queued
     }
 
@@ -65,7 +73,7 @@ pub inline fn Backlog.add(edit self, event: Packed, keep_free: Int) -> Added {
   }
 
   spec middle = @ring.events
-  spec start = @run_start
+  spec start = @reach_start
   added = @add_or_merge(event, keep_free)
   proof if added is not :no_room {
     stands_for_between(
@@ -99,6 +107,8 @@ pub fn Backlog.drain(edit self, edit out: [Event]) -> Size {
 
   @run = min(@run, @ring.used)
   @run_start = proof_only(max(@run_start - size, 0))
+  @reach = min(@reach, @ring.used - @run)
+  @reach_start = proof_only(max(@reach_start - size, 0))
 
   // This is needed even if nothing was moved, since reservations alone can leave an event no room.
   if @is_empty() { @is_merging = false }
@@ -117,7 +127,7 @@ fn Backlog.start_merging(edit self) {
   var unvisited = @ring.used
   while unvisited > 0 {
     // The first `left` events are still to be visited, and the run never reaches back to them.
-    invariant unvisited == words_in(@ring.events[..left]) and 0 <= left <= @run_start
+    invariant unvisited == words_in(@ring.events[..left]) and 0 <= left <= @reach_start
 
     // The visited events are the older ones, though they're at the back for now.
     invariant stands_for(@ring.events[left..] + @ring.events[..left], before.events)
@@ -126,11 +136,12 @@ fn Backlog.start_merging(edit self) {
     spec was = @ring.events
     event = @ring.pop()
     @run_start = proof_only(@run_start - 1)
+    @reach_start = proof_only(@reach_start - 1)
     unvisited -= event.size()
     spec left -= 1
     prove unvisited == words_in(@ring.events[..left])
     spec popped = @ring.events
-    spec start = @run_start
+    spec start = @reach_start
     added = @add_or_merge(event, keep_free: 0)
     prove added is not :no_room  // So no event is lost.
     proof {
@@ -145,11 +156,11 @@ fn Backlog.start_merging(edit self) {
   }
 }
 
-inline fn Backlog.add_or_merge(edit self, event: Packed, keep_free: Int) -> Added {
+fn Backlog.add_or_merge(edit self, event: Packed, keep_free: Int) -> Added {
   proved require @is_merging and event.is_valid() and 0 <= keep_free <= 2 * @ring.capacity()
   claim @is_merging and @ring.capacity() == (old @ring).capacity()
-  claim @run_start >= old @run_start
-  claim @ring.events[..old @run_start] == (old @ring.events)[..old @run_start]
+  claim @reach_start >= old @reach_start
+  claim @ring.events[..old @reach_start] == (old @ring.events)[..old @reach_start]
   claim if (old self).fits(event, keep_free) { result is not :no_room }
   claim if result is :merged { event.is_motion() }
   claim if result is :queued {
@@ -162,54 +173,118 @@ inline fn Backlog.add_or_merge(edit self, event: Packed, keep_free: Int) -> Adde
     @ring.events == old @ring.events
   } else {
     stands_for(
-      @ring.events[old @run_start..],
-      (old @ring.events)[old @run_start..] + [event.unpack()],
+      @ring.events[old @reach_start..],
+      (old @ring.events)[old @reach_start..] + [event.unpack()],
     )
   }
 
   claim if result is :queued { @ring.events == old @ring.events + [event.unpack()] }
 
   spec before = @ring.events
-  var run_after = 0
-  spec var start_after = @ring.events.size + 1
-  if event.is_motion() {
-    run_after = @run + event.size()
-    spec start_after = @run_start
-    if @find_in_run(event) is some(place) {
-      if packing.merge(@ring.get(place), event) is some(merged) {
-        // It has the newer event's time, so it takes that one's place in the order too.
-        @ring.replace_at_end(place, merged)
-        proof merge_in_run(before, @run_start, place.index, event.unpack(), merged.unpack())
-        return :merged
-      }
-
-      run_after = event.size()  // A scroll that can't be added to the last one starts a new run.
-      spec start_after = @ring.events.size
+  spec start = @reach_start
+  var stays_apart = false
+  if event.is_motion() and @find_same_source(event) is some(place) {
+    if packing.merge(@ring.get(place), event) is some(merged) {
+      // It has the newer event's time, so it takes that one's place in the order too.
+      @replace_at_end(place, merged)
+      proof merge_in_run(before, start, place.index, event.unpack(), merged.unpack())
+      return :merged
     }
+
+    stays_apart = true
   }
 
   if not @fits(event, keep_free) { return :no_room }
-  @ring.push(event)
-  proof stands_for_itself(@ring.events[@run_start..])
-  @run = run_after
-  @run_start = proof_only(start_after)
+  @push(event, stays_apart)
+  proof stands_for_itself(@ring.events[start..])
   :queued
 }
 
-// Finds the run's event from the same source as this one.
-inline fn Backlog.find_in_run(self, event: Packed) -> Place? {
+inline fn Backlog.push(edit self, event: Packed, starts_run: Bool) {
+  proved require @is_merging and event.is_valid() and event.size() <= @ring.capacity() - @ring.used
+  claim @is_merging and @ring.capacity() == (old @ring).capacity()
+  claim @ring.events == old @ring.events + [event.unpack()]
+  claim @ring.used == old @ring.used + event.size()
+  claim @reach_start == if event.is_motion() { old @reach_start } else { @ring.events.size }
+
+  @ring.push(event)
+  if not event.is_motion() {
+    @run = 0
+    @reach = 0
+    @run_start = proof_only(@ring.events.size)
+    @reach_start = @run_start
+  } else if starts_run {
+    @reach += @run
+    @run = event.size()
+    @run_start = proof_only(@ring.events.size - 1)
+  } else {
+    @run += event.size()
+  }
+}
+
+inline fn Backlog.replace_at_end(edit self, place: Place, event: Packed) {
+  proved require @is_merging and @ring.has_place(place) and place.index >= @reach_start
+  proved require event.is_valid() and mover(event.unpack()) == mover(@ring.events[place.index])
+  claim @is_merging and @ring.capacity() == (old @ring).capacity()
+  claim @ring.events == (old @ring.events).without(place.index) + [event.unpack()]
+  claim @ring.used == old @ring.used and @reach_start == old @reach_start
+
+  if place.offset < @ring.used - @run {
+    @reach -= event.size()
+    @run += event.size()
+    @run_start = proof_only(@run_start - 1)
+  }
+
+  @ring.replace_at_end(place, event)
+}
+
+// Finds the event that this one may be merged with.
+inline fn Backlog.find_same_source(edit self, event: Packed) -> Place? {
   proved require event.is_valid() and event.is_motion()
+  claim identical(@ring, old @ring) and @is_merging == old @is_merging
+  claim @reach_start >= old @reach_start
   claim if result is some(place) {
     @ring.has_place(place)
-      and place.index >= @run_start
+      and place.index >= @reach_start
       and mover(@ring.events[place.index]) == mover(event.unpack())
   }
 
-  var offset = @ring.used - @run
-  spec var index = @run_start
+  if @find_from(@ring.used - @run, @run_start, event) is some(place) { return place }
+  if @reach == 0 or event.is_scroll() { return none }
+  @trim_reach()
+  @find_from(@ring.used - @run - @reach, @reach_start, event)
+}
+
+// Leaves out the scrolls before the oldest movement, so that later searches don't pass them again.
+fn Backlog.trim_reach(edit self) {
+  claim identical(@ring, old @ring) and @is_merging == old @is_merging
+  claim @reach_start >= old @reach_start
+  claim every i in old @reach_start..@reach_start { mover(@ring.events[i]) is some(:wheel) }
+
+  while @reach > 0 {
+    decreases @reach
+
+    first = @ring.get(Place { offset: @ring.used - @run - @reach, index: @reach_start })
+    if not first.is_scroll() { return }
+    @reach -= first.size()
+    @reach_start = proof_only(@reach_start + 1)
+  }
+}
+
+inline fn Backlog.find_from(self, from: Int, first: ProofOnly<Int>, event: Packed) -> Place? {
+  proved require event.is_valid() and event.is_motion()
+  proved require 0 <= first <= @ring.events.size and from == words_in(@ring.events[..first])
+  claim if result is some(place) {
+    @ring.has_place(place)
+      and place.index >= first
+      and mover(@ring.events[place.index]) == mover(event.unpack())
+  }
+
+  var offset = from
+  spec var index = first
   while offset < @ring.used {
-    // The offset is always at the start of one of the run's events, or at the end.
-    invariant @run_start <= index <= @ring.events.size and offset == words_in(@ring.events[..index])
+    // The offset is always at the start of an event, or at the end.
+    invariant first <= index <= @ring.events.size and offset == words_in(@ring.events[..index])
     decreases @ring.used - offset
 
     place = Place { offset, index: proof_only(index) }

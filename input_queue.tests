@@ -218,6 +218,22 @@ test "the pointer keeps moving in a full ring, after scrolls that stay apart" {
   expect queue.next_batch().actions() == scrolls + [:move(at(2))]
 }
 
+// This would run out of time if each search passed all the scrolls again.
+test "a long stall of scrolls that stay apart takes time in proportion to its length" {
+  is_moving = each(false, true)
+  var queue = Queue.new(8 << 20)
+  queue.send_all([:move(at(0))])
+  for n in 0..300_000 {
+    queue.push(Event { time: 0, action: scroll(1), modifiers: u8(n % 2) })
+    if is_moving { queue.send(:move(at(1))) }
+  }
+
+  // Fill the ring, to start the merging if the scrolls haven't.
+  for _ in 0..100_000 { queue.send(:move(at(2))) }
+  batch = queue.next_batch(400_000)
+  expect batch.events().size == 300_001 and batch.refused.total() == 0
+}
+
 test "a scroll that has been drained isn't added to again" {
   var queue = Queue.new(48)
   queue.send_all([scroll(1), scroll(2), scroll(3), :move(at(1))])

@@ -84,6 +84,13 @@ pub inline fn Packed.is_motion(self) -> Bool {
   @kind() is :move | :touch_move | :scroll
 }
 
+pub inline fn Packed.is_scroll(self) -> Bool {
+  proved require @is_valid()
+  claim result == (mover(@unpack()) is some(:wheel))
+
+  @kind() is :scroll
+}
+
 // Whether both have the same kind and the same id, as two movements of one finger do.
 pub fn Packed.has_same_source(self, other: Packed) -> Bool {
   claim if @is_valid() and other.is_valid() and other.is_motion() {
