@@ -8,7 +8,11 @@ import ./events { Event }
 import ./merging { merge_in_run, stands_for_between, stands_for_in_turn, stands_for_itself }
 import ./packing { Packed, max_words }
 import ./ring { Place, Ring }
-import ./terms { is_all_motion, mover, stands_for, words_in }
+import ./terms { is_all_motion, is_thinned, mover, stands_for, words_in }
+import ./thinning {
+  has_twin, is_tidy, tidy_after_closing, tidy_after_drain, tidy_after_merge, tidy_after_push,
+  tidy_at_first,
+}
 
 pub type Backlog {
   pub readonly ring: Ring,
@@ -36,6 +40,7 @@ pub type Added = queued | merged | no_room
 pub fn Backlog.new(capacity: Size) -> Backlog {
   require capacity >= max_words
   claim result.ring.capacity() == capacity and result.ring.events.is_empty()
+  claim result.is_merged()
 
   Backlog { ring: Ring.new(capacity) }
 }
@@ -45,8 +50,12 @@ pub fn Backlog.is_empty(self) -> Bool { @ring.used == 0 }
 // Adds an event, unless it needs room and would leave fewer than `keep_free` words.
 pub inline fn Backlog.add(edit self, event: Packed, keep_free: Int) -> Added {
   proved require event.is_valid() and 0 <= keep_free <= 2 * @ring.capacity()
-  claim @ring.capacity() == (old @ring).capacity()
-  claim if result is :no_room { not @fits(event, keep_free) }
+  proved require @is_merged()
+  claim @is_merged() and @ring.capacity() == (old @ring).capacity()
+  claim if result is :no_room {
+    not @fits(event, keep_free) and is_thinned(@ring.events + [event.unpack()])
+  }
+
   claim if result is :merged { event.is_motion() }
   claim if result is :queued {
     @ring.used <= old @ring.used + event.size() and @ring.used + keep_free <= @ring.capacity()
@@ -74,7 +83,7 @@ pub inline fn Backlog.add(edit self, event: Packed, keep_free: Int) -> Added {
 
   spec middle = @ring.events
   spec start = @reach_start
-  added = @add_or_merge(event, keep_free)
+  added = @add_or_merge(event, keep_free, proof_only(0))
   proof if added is not :no_room {
     stands_for_between(
       middle[..start],
@@ -91,7 +100,8 @@ pub inline fn Backlog.add(edit self, event: Packed, keep_free: Int) -> Added {
 
 // Moves as many of the oldest events as fit into `out`, and returns how many that was.
 pub fn Backlog.drain(edit self, edit out: [Event]) -> Size {
-  claim result == min(out.size, old @ring.events.size)
+  proved require @is_merged()
+  claim @is_merged() and result == min(out.size, old @ring.events.size)
   claim out[..result] + @ring.events == old @ring.events
   claim @ring.used <= old @ring.used and @ring.capacity() == (old @ring).capacity()
 
@@ -105,6 +115,7 @@ pub fn Backlog.drain(edit self, edit out: [Event]) -> Size {
     size += 1
   }
 
+  proof if @is_merging { tidy_after_drain(before.events, @reach_start, size) }
   @run = min(@run, @ring.used)
   @run_start = proof_only(max(@run_start - size, 0))
   @reach = min(@reach, @ring.used - @run)
@@ -118,19 +129,23 @@ pub fn Backlog.drain(edit self, edit out: [Event]) -> Size {
 // Takes each event from the front and adds it at the back, where it fits in the room that it left.
 fn Backlog.start_merging(edit self) {
   proved require not @is_merging
-  claim @is_merging and stands_for(@ring.events, old @ring.events)
+  claim @is_merging and @is_merged() and stands_for(@ring.events, old @ring.events)
   claim @ring.used <= old @ring.used and @ring.capacity() == (old @ring).capacity()
 
   spec before = @ring
   spec var left = @ring.events.size
   @is_merging = true
   var unvisited = @ring.used
+  proof tidy_at_first()
   while unvisited > 0 {
     // The first `left` events are still to be visited, and the run never reaches back to them.
     invariant unvisited == words_in(@ring.events[..left]) and 0 <= left <= @reach_start
 
     // The visited events are the older ones, though they're at the back for now.
     invariant stands_for(@ring.events[left..] + @ring.events[..left], before.events)
+
+    // No two of their movements could still be merged.
+    invariant @is_tidy_from(left)
     decreases unvisited
 
     spec was = @ring.events
@@ -142,7 +157,7 @@ fn Backlog.start_merging(edit self) {
     prove unvisited == words_in(@ring.events[..left])
     spec popped = @ring.events
     spec start = @reach_start
-    added = @add_or_merge(event, keep_free: 0)
+    added = @add_or_merge(event, keep_free: 0, from: proof_only(left))
     prove added is not :no_room  // So no event is lost.
     proof {
       run = popped[start..] + [event.unpack()]
@@ -156,9 +171,12 @@ fn Backlog.start_merging(edit self) {
   }
 }
 
-fn Backlog.add_or_merge(edit self, event: Packed, keep_free: Int) -> Added {
+// Only the events from the one at `from` on have been merged so far.
+fn Backlog.add_or_merge(edit self, event: Packed, keep_free: Int, from: ProofOnly<Int>) -> Added {
   proved require @is_merging and event.is_valid() and 0 <= keep_free <= 2 * @ring.capacity()
-  claim @is_merging and @ring.capacity() == (old @ring).capacity()
+  proved require @is_tidy_from(from)
+  claim @is_merging and @is_tidy_from(from) and @ring.capacity() == (old @ring).capacity()
+  claim if result is :no_room { is_thinned(@ring.events[from..] + [event.unpack()]) }
   claim @reach_start >= old @reach_start
   claim @ring.events[..old @reach_start] == (old @ring.events)[..old @reach_start]
   claim if (old self).fits(event, keep_free) { result is not :no_room }
@@ -183,17 +201,26 @@ fn Backlog.add_or_merge(edit self, event: Packed, keep_free: Int) -> Added {
   spec before = @ring.events
   spec start = @reach_start
   var stays_apart = false
-  if event.is_motion() and @find_same_source(event) is some(place) {
+  found = if event.is_motion() { @find_same_source(event) } else { none }
+  spec closed = before[from..@reach_start]
+  spec open = before[@reach_start..]
+  proof tidy_after_closing(before[from..start], before[start..@reach_start], open)
+  if found is some(place) {
     if packing.merge(@ring.get(place), event) is some(merged) {
       // It has the newer event's time, so it takes that one's place in the order too.
       @replace_at_end(place, merged)
-      proof merge_in_run(before, start, place.index, event.unpack(), merged.unpack())
+      proof {
+        merge_in_run(before, start, place.index, event.unpack(), merged.unpack())
+        tidy_after_merge(closed, open, place.index - @reach_start, merged.unpack())
+      }
+
       return :merged
     }
 
     stays_apart = true
   }
 
+  proof tidy_after_push(closed, open, event.unpack())
   if not @fits(event, keep_free) { return :no_room }
   @push(event, stays_apart)
   proof stands_for_itself(@ring.events[start..])
@@ -229,6 +256,9 @@ inline fn Backlog.replace_at_end(edit self, place: Place, event: Packed) {
   claim @ring.events == (old @ring.events).without(place.index) + [event.unpack()]
   claim @ring.used == old @ring.used and @reach_start == old @reach_start
 
+  spec events = @ring.events
+  prove (place.offset < @ring.used - @run) == (place.index < @run_start)
+  prove words_in(events[place.index..]) == event.size() + words_in(events[place.index + 1..])
   if place.offset < @ring.used - @run {
     @reach -= event.size()
     @run += event.size()
@@ -236,6 +266,10 @@ inline fn Backlog.replace_at_end(edit self, place: Place, event: Packed) {
   }
 
   @ring.replace_at_end(place, event)
+  prove @ring.events[..min(place.index, @run_start)] == events[..min(place.index, @run_start)]
+  prove if place.index < old @run_start {
+    @ring.events[@run_start..] == events[@run_start + 1..] + [event.unpack()]
+  }
 }
 
 // Finds the event that this one may be merged with.
@@ -243,10 +277,13 @@ inline fn Backlog.find_same_source(edit self, event: Packed) -> Place? {
   proved require event.is_valid() and event.is_motion()
   claim identical(@ring, old @ring) and @is_merging == old @is_merging
   claim @reach_start >= old @reach_start
+  claim every i in old @reach_start..@reach_start { mover(@ring.events[i]) is some(:wheel) }
   claim if result is some(place) {
     @ring.has_place(place)
       and place.index >= @reach_start
       and mover(@ring.events[place.index]) == mover(event.unpack())
+  } else {
+    not has_twin(@ring.events[@reach_start..], event.unpack())
   }
 
   if @find_from(@ring.used - @run, @run_start, event) is some(place) { return place }
@@ -278,6 +315,8 @@ inline fn Backlog.find_from(self, from: Int, first: ProofOnly<Int>, event: Packe
     @ring.has_place(place)
       and place.index >= first
       and mover(@ring.events[place.index]) == mover(event.unpack())
+  } else {
+    every i in first..@ring.events.size { mover(@ring.events[i]) != mover(event.unpack()) }
   }
 
   var offset = from
@@ -285,6 +324,7 @@ inline fn Backlog.find_from(self, from: Int, first: ProofOnly<Int>, event: Packe
   while offset < @ring.used {
     // The offset is always at the start of an event, or at the end.
     invariant first <= index <= @ring.events.size and offset == words_in(@ring.events[..index])
+    invariant every i in first..index { mover(@ring.events[i]) != mover(event.unpack()) }
     decreases @ring.used - offset
 
     place = Place { offset, index: proof_only(index) }
@@ -301,4 +341,12 @@ inline fn Backlog.fits(self, event: Packed, keep_free: Int) -> Bool {
   proved require 0 <= keep_free <= 2 * @ring.capacity()
 
   @ring.used + event.size() + keep_free <= @ring.capacity()
+}
+
+// Whether, if it's merging, it has merged all the movements that it can.
+pub spec fn Backlog.is_merged(self) -> Bool { not @is_merging or @is_tidy_from(0) }
+
+spec fn Backlog.is_tidy_from(self, from: Int) -> Bool {
+  0 <= from <= @reach_start <= @ring.events.size
+    and is_tidy(@ring.events[from..@reach_start], @ring.events[@reach_start..])
 }

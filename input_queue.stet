@@ -50,6 +50,7 @@ pub type Queue {
   // The releases of all that's down fit in the ring.
   claim @backlog.ring.used + @held.reserved <= @backlog.ring.capacity()
   claim @held.capacity() == @backlog.ring.capacity()
+  claim @backlog.is_merged()
 
 // Allocates all the memory that the queue will ever use.
 pub fn Queue.new(bytes: Capacity) -> Queue {

@@ -119,6 +119,8 @@ pub inline fn merge(older: Packed, newer: Packed) -> Packed? {
     both.is_valid() and is_merge(older.unpack(), newer.unpack(), both.unpack())
   }
 
+  claim if result is none { newer.is_scroll() }
+
   if newer.kind() is not :scroll { return newer }
   if older.modifiers() != newer.modifiers() { return none }
   x = try low(older.amount).checked_add(low(newer.amount))
