@@ -197,6 +197,7 @@ pub type Batch { slots: List<Event>, size: Size = 0, pub readonly refused: Refus
 pub fn Batch.new(max_events: Size) -> Batch {
   require max_events >= 1
   claim result.slots.size == max_events
+  claim result.events().is_empty() and result.refused == Refusals {}
 
   Batch { slots: List.filled(max_events, Event { time: 0, action: :key_up(0) }) }
 }
