@@ -11,7 +11,6 @@ import ./ring { Place, Ring }
 import ./terms { is_all_motion, is_thinned, mover, stands_for, words_in }
 import ./thinning {
   has_twin, is_tidy, tidy_after_closing, tidy_after_drain, tidy_after_merge, tidy_after_push,
-  tidy_at_first,
 }
 
 pub type Backlog {
@@ -136,7 +135,6 @@ fn Backlog.start_merging(edit self) {
   spec var left = @ring.events.size
   @is_merging = true
   var unvisited = @ring.used
-  proof tidy_at_first()
   while unvisited > 0 {
     // The first `left` events are still to be visited, and the run never reaches back to them.
     invariant unvisited == words_in(@ring.events[..left]) and 0 <= left <= @reach_start
@@ -258,7 +256,6 @@ inline fn Backlog.replace_at_end(edit self, place: Place, event: Packed) {
 
   spec events = @ring.events
   prove (place.offset < @ring.used - @run) == (place.index < @run_start)
-  prove words_in(events[place.index..]) == event.size() + words_in(events[place.index + 1..])
   if place.offset < @ring.used - @run {
     @reach -= event.size()
     @run += event.size()

@@ -17,7 +17,7 @@ pub proof fn stands_for_between(before: [Event], a: [Event], b: [Event], after: 
   claim stands_for(before + a + after, before + b + after)
 
   order_of_itself(before)
-  order_of_itself(after)
+  order_of_itself(after)  // Both ends are the same on each side.
   order_of_both(before, before, a, b)
   order_of_both(before + a, before + b, after, after)  // The order is kept a part at a time.
   prove every view: View {
@@ -26,8 +26,6 @@ pub proof fn stands_for_between(before: [Event], a: [Event], b: [Event], after: 
     // Both sides reach the same view before `after`, and go on alike from there.
     view_of_both(view, before, a)
     view_of_both(view, before, b)
-    view_of_both(view, before + a, after)
-    view_of_both(view, before + b, after)
   }
 }
 

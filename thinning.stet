@@ -15,15 +15,11 @@ pub spec fn has_twin(events: [Event], event: Event) -> Bool {
   is_movement(event) and any other in events { mover(other) == mover(event) }
 }
 
-pub proof fn tidy_at_first() { claim is_tidy([], []) }
-
 pub proof fn tidy_after_push(closed: [Event], open: [Event], event: Event) {
   require is_tidy(closed, open), not has_twin(open, event)
   claim is_thinned(closed + open + [event])
   claim is_tidy(closed, open + [event])
   claim if is_click(event) { is_tidy(closed + open + [event], []) }
-
-  if mover(event) is some(who) { moved_in_either(closed, open, who) }
 }
 
 pub proof fn tidy_after_merge(closed: [Event], open: [Event], at: Int, event: Event) {
@@ -38,10 +34,6 @@ pub proof fn tidy_after_closing(closed: [Event], scrolls: [Event], open: [Event]
   require is_tidy(closed, scrolls + open)
   require every event in scrolls { mover(event) is some(:wheel) }
   claim is_tidy(closed + scrolls, open)
-
-  prove every who: Mover { who is :wheel or not has_moved(closed + scrolls, who) } by {
-    moved_in_either(closed, scrolls, who)
-  }
 }
 
 pub proof fn tidy_after_drain(events: [Event], start: Int, count: Int) {
@@ -55,14 +47,6 @@ pub proof fn tidy_after_drain(events: [Event], start: Int, count: Int) {
   } by {
     moved_at_end(events[..count], events[count..max(start, count)], who)
   }
-}
-
-proof fn moved_in_either(a: [Event], b: [Event], who: Mover) {
-  claim if has_moved(a + b, who) {
-    has_moved(a, who) or any event in b { mover(event) == who }
-  }
-
-  if b.size > 0 { moved_in_either(a, b[..b.size - 1], who) }
 }
 
 proof fn moved_at_end(a: [Event], b: [Event], who: Mover) {
