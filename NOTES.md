@@ -5,9 +5,20 @@
   them. So one finger's movements merge past another's, and the pointer's merge past a scroll. With
   strict neighbors, two fingers moving together would never merge, and would fill the ring. The
   price is that a merged scroll has the position of the newest one, so scrolls over two panes
-  during one stall can all land on the second.
+  during one stall can all land on the second. A later click on the first pane then has the right
+  position, but that pane hasn't scrolled. The alternative is to keep scrolls at different positions
+  apart, which lets scrolling with a moving mouse fill the ring.
 - **Does a refused click keep movements apart?** Here it doesn't. The application never sees that
   click, and keeping them apart in a full ring would lose the pointer's newest position.
+- **May a held key fill the ring?** Here it may. Each repeat is kept, and keeps movements apart.
+  With the mouse moving, 170 repeats fill 4 KB, and new presses are then refused. The alternative is
+  to drop queued repeats to make room, which loses the characters that they'd type.
+- **Should a refused zoom count as a refused scroll?** Here `scroll_x` and `scroll_y` add up refused
+  scrolls whatever their modifiers, so an application that applies them would scroll by a zoom's
+  amount. The alternative is a sum for each of the 256 states of the modifiers.
+- **Should two scrolls that overflowed be tried again?** Here they stay apart, even if a scroll back
+  makes their sum fit. That's an exception to rule 6, which takes a sum beyond 32 bits in one stall.
+  The alternative is to look one scroll further back after each merge.
 
 ## Rules that must always hold
 1. No key, button or finger sticks: once I let go, a press that was delivered gets its release,

@@ -87,9 +87,10 @@ tests/threads.tests does.
 
 Pushing and draining an event took 8 to 35 ns on a shared Xeon, depending on the kind of input and
 how busy the machine was (bench/main.stet). A push takes longer the more keys, buttons and fingers
-are down, and one push in each stall goes over the whole ring to merge it. If the pointer or a finger
-has moved and then rests, another's movement may have to search past each scroll that has stayed
-apart since. With a ring full of those, the longest push took 0.03 ms at 4 KB, and 1.6 s at 1 MB.
+are down, and one push in each stall goes over the whole ring to merge it. If the pointer or a
+finger has moved and then rests, another's movement may have to search past each scroll that has
+stayed apart since. With a ring full of those, the longest push took 0.05 ms at 4 KB, 6 ms at 64 KB
+and 1.6 s at 1 MB.
 
 ## What's proved
 
@@ -110,6 +111,8 @@ session in proved.stet. terms.stet defines their terms.
 - **A refusal has its reason.** `not_down` and `already_down` come exactly when the table above
   says, and `no_room` only if the event doesn't fit beside what's waiting and the releases that are
   owed. Each refusal is counted under its kind, in the next drain's summary and no other.
+- **Waving the mouse costs nothing.** `no_room` only comes once the pointer and each finger have at
+  most one waiting movement between any two clicks, and never for a movement that could replace one.
 - **A drain** hands over the oldest events, until the batch is full or the queue is empty.
 - **`push` and `drain` always end, and never allocate.** `drain` never panics, and `push` only would
   if a count overflowed, after 2^63 refusals with no drain.
@@ -119,10 +122,10 @@ rule out all but those counts, and their sum in `Refusals.total`.
 
 ## What's only tested
 
-The proofs say that merging does no harm, but not how much of it is done. So it's only tested that
-nothing is merged until the ring fills or after it has been emptied, that a stretch then shrinks as
-far as "Merging" says, and that nothing is refused for room which that would free. So is the choice
-between `queued` and `merged` for motion. The tests check these on generated sessions, directly and
-against a plain version of the queue. Sharing a queue behind a lock is only tested too.
+The proofs don't say when merging starts or stops, or which scrolls are added together. So it's only
+tested that nothing is merged until the ring fills or after it has been emptied, that scrolls then
+merge just as "Merging" says, and that nothing is refused for room which that would free. So is the
+choice between `queued` and `merged` for motion. The tests check these on generated sessions,
+directly and against a plain version of the queue. Sharing a queue behind a lock is only tested too.
 
 The sizes that you give `Queue.new` and `Batch.new` are checked at run time, and a bad one panics.
