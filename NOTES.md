@@ -1,13 +1,6 @@
 # Notes
 
 ## Open questions
-- **What are "neighboring" movements?** Here, any with no queued press, repeat or release between
-  them. So one finger's movements merge past another's, and the pointer's merge past a scroll. With
-  strict neighbors, two fingers moving together would never merge, and would fill the ring. The
-  price is that a merged scroll has the position of the newest one, so scrolls over two panes
-  during one stall can all land on the second. A later click on the first pane then has the right
-  position, but that pane hasn't scrolled. The alternative is to keep scrolls at different positions
-  apart, which lets scrolling with a moving mouse fill the ring.
 - **Does a refused click keep movements apart?** Here it doesn't. The application never sees that
   click, and keeping them apart in a full ring would lose the pointer's newest position.
 - **May a held key fill the ring?** Here it may. Each repeat is kept, and keeps movements apart.
@@ -24,7 +17,8 @@
 1. No key, button or finger sticks: once I let go, a press that was delivered gets its release,
    however full the queue is.
 2. My clicks land where I made them: no movement or scroll is merged across a press or a release.
-3. Scrolling adds up: a merged scroll is exactly the sum of the scrolls in it.
+3. My scrolls land where I made them: between any two clicks, the delivered amounts add up exactly
+   to the admitted ones, for each position and each state of the modifiers.
 4. Events arrive in the order they happened, and none arrives twice.
 5. Nothing vanishes silently: each event is delivered, merged into a later one, or counted in the
    summary of refusals.

@@ -1,7 +1,9 @@
 // Lemmas about `stands_for`, which let the proofs put single merges together.
 
-import ./events { Event }
-import ./terms { View, clicks_in, is_all_motion, is_merge, keeps_order, scrolled, stands_for }
+import ./events { Event, Point }
+import ./terms {
+  Target, View, clicks_in, is_all_motion, is_merge, keeps_order, scrolled, stands_for,
+}
 
 pub proof fn stands_for_itself(events: [Event]) { claim stands_for(events, events) }
 
@@ -60,24 +62,25 @@ proof fn merge_stands_for(older: Event, between: [Event], newer: Event, both: Ev
 pub proof fn same_clicks_and_totals(a: [Event], b: [Event]) {
   require stands_for(a, b)
   claim clicks_in(a) == clicks_in(b)
-  claim every modifiers: u8 { scrolled(a, modifiers) == scrolled(b, modifiers) }
+  claim every target: Target { scrolled(a, target) == scrolled(b, target) }
 
-  view_has_clicks_and_totals(0, a)
-  view_has_clicks_and_totals(0, b)
-  prove every modifiers: u8 { scrolled(a, modifiers) == scrolled(b, modifiers) } by {
-    view_has_clicks_and_totals(modifiers, a)
-    view_has_clicks_and_totals(modifiers, b)
+  any_target = Target { at: Point { x: 0, y: 0 }, modifiers: 0 }
+  view_has_clicks_and_totals(any_target, a)
+  view_has_clicks_and_totals(any_target, b)
+  prove every target: Target { scrolled(a, target) == scrolled(b, target) } by {
+    view_has_clicks_and_totals(target, a)
+    view_has_clicks_and_totals(target, b)
   }
 }
 
-proof fn view_has_clicks_and_totals(modifiers: u8, events: [Event]) {
-  spec view = View { watched: :wheel, modifiers }.after_all(events)
-  claim view.modifiers == modifiers and clicks_in(events) == view.clicks.map(click => click.0)
-  claim scrolled(events, modifiers).0 == view.clicks.sum(click => click.1.x) + view.motion.x
-  claim scrolled(events, modifiers).1 == view.clicks.sum(click => click.1.y) + view.motion.y
+proof fn view_has_clicks_and_totals(target: Target, events: [Event]) {
+  spec view = View { watched: :wheel, target }.after_all(events)
+  claim view.target == target and clicks_in(events) == view.clicks.map(click => click.0)
+  claim scrolled(events, target).0 == view.clicks.sum(click => click.1.x) + view.motion.x
+  claim scrolled(events, target).1 == view.clicks.sum(click => click.1.y) + view.motion.y
 
   if events.last() is some(last) {
-    view_has_clicks_and_totals(modifiers, events[..events.size - 1])
+    view_has_clicks_and_totals(target, events[..events.size - 1])
   }
 }
 
@@ -88,7 +91,7 @@ proof fn view_of_both(view: View, a: [Event], b: [Event]) {
 }
 
 proof fn motion_keeps_difference(a: View, b: View, events: [Event]) {
-  require is_all_motion(events), a.watched == b.watched, a.modifiers == b.modifiers
+  require is_all_motion(events), a.watched == b.watched, a.target == b.target
 
   spec a2 = a.after_all(events)
   spec b2 = b.after_all(events)

@@ -5,7 +5,8 @@ import ./events { Event }
 import ./input_queue { Batch, Capacity, Queue }
 import ./merging { same_clicks_and_totals, stands_for_between, stands_for_in_turn }
 import ./terms {
-  Input, clicks_in, is_click, keeps_order, needed_by, pressed_by, released_by, scrolled, stands_for,
+  Input, Target, clicks_in, is_click, keeps_order, needed_by, pressed_by, released_by, scrolled,
+  stands_for,
 }
 
 // A real queue, with a record of all that has gone in and come out.
@@ -66,11 +67,9 @@ pub fn Session.catch_up(edit self, edit batch: Batch) {
   // Nothing arrived twice or out of order.
   claim keeps_order(@delivered, @admitted)
 
-  // No movement or scroll was merged across a click, and the scrolls add up.
+  // No movement or scroll was merged across a click, and the scrolls add up where they were made.
   claim stands_for(@delivered, @admitted)
-  claim every modifiers: u8 {
-    scrolled(@delivered, modifiers) == scrolled(@admitted, modifiers)
-  }
+  claim every target: Target { scrolled(@delivered, target) == scrolled(@admitted, target) }
 
   while not @queue.is_empty() {
     decreases @queue.waiting().size

@@ -1,7 +1,7 @@
 // The terms that the claims are written in. They're about events as an application sees them, and
 // share no code with the queue, so that one slip can't change both. None of this is compiled.
 
-import ./events { Amount, Button, Event, Finger, Key }
+import ./events { Amount, Button, Event, Finger, Key, Point }
 import ./refusals { Refusals }
 
 // The words that an event takes in the ring.
@@ -90,14 +90,15 @@ pub spec fn has_moved(events: [Event], who: Mover) -> Bool {
 }
 
 // Whether `both` can stand for two motions of one mover. It's the newer one, but if they're scrolls
-// then they have the same modifiers, and it has the exact sum of their amounts.
+// then they have the same position and modifiers, and it has the exact sum of their amounts.
 pub spec fn is_merge(older: Event, newer: Event, both: Event) -> Bool {
   if mover(newer) is none or mover(older) != mover(newer) { return false }
-  :scroll(_, a) = older.action else return both == newer
+  :scroll(older_at, a) = older.action else return both == newer
   :scroll(at, b) = newer.action else return false
   :scroll(both_at, sum) = both.action else return false
   both.time == newer.time
     and both_at == at
+    and both_at == older_at
     and both.modifiers == newer.modifiers
     and both.modifiers == older.modifiers
     and sum.x == a.x + b.x
@@ -105,7 +106,7 @@ pub spec fn is_merge(older: Event, newer: Event, both: Event) -> Bool {
 }
 
 // Whether an application that gets `merged` sees what it would have in `originals`, whatever it has
-// seen before, and whichever mover and state of the modifiers it watches.
+// seen before, and whichever mover and target it watches.
 pub spec fn stands_for(merged: [Event], originals: [Event]) -> Bool {
   opaque
 
@@ -124,10 +125,14 @@ pub spec fn keeps_order(kept: [Event], all: [Event]) -> Bool {
       and keeps_order(kept[..kept.size - 1], earlier))
 }
 
-// What an application knows of one mover, and of the scrolls with one state of the modifiers.
+// What a scroll acts on. Any two positions may be in different panes, and a modifier may make it a
+// zoom.
+pub spec data Target { at: Point, modifiers: u8 }
+
+// What an application knows of one mover, and of the scrolls that have one target.
 pub spec data View {
   watched: Mover,
-  modifiers: u8,
+  target: Target,
   clicks: List<(Event, Motion)> = [],  // Each click, and the motion since the one before it.
   motion: Motion = Motion {},          // The motion since the last click.
 }
@@ -147,25 +152,32 @@ pub spec fn View.after(self, event: Event) -> View {
 
   motion = Motion {
     newest: if mover(event) == @watched { without_amount(event) } else { @motion.newest },
-    x: @motion.x + amount_of(event, @modifiers).x,
-    y: @motion.y + amount_of(event, @modifiers).y,
+    x: @motion.x + amount_for(event, @target).x,
+    y: @motion.y + amount_for(event, @target).y,
   }
 
   View { ..self, motion }
 }
 
-// How far the event scrolls, if it's a scroll with these modifiers.
-pub spec fn amount_of(event: Event, modifiers: u8) -> Amount {
-  if event.action is :scroll(_, amount) and event.modifiers == modifiers {
+// How far the event scrolls, whatever its target.
+spec fn amount_of(event: Event) -> Amount {
+  if event.action is :scroll(_, amount) { amount } else { Amount { x: 0, y: 0 } }
+}
+
+// How far the event scrolls this target.
+pub spec fn amount_for(event: Event, target: Target) -> Amount {
+  if event.action is :scroll(at, amount)
+      and at == target.at
+      and event.modifiers == target.modifiers {
     amount
   } else {
     Amount { x: 0, y: 0 }
   }
 }
 
-// The total of the scrolls that have these modifiers, along each axis.
-pub spec fn scrolled(events: [Event], modifiers: u8) -> (Int, Int) {
-  (events.sum(e => amount_of(e, modifiers).x), events.sum(e => amount_of(e, modifiers).y))
+// The total of the scrolls that have this target, along each axis.
+pub spec fn scrolled(events: [Event], target: Target) -> (Int, Int) {
+  (events.sum(e => amount_for(e, target).x), events.sum(e => amount_for(e, target).y))
 }
 
 // All of an event that merging has to leave alone.
@@ -176,7 +188,7 @@ pub spec fn without_amount(event: Event) -> Event {
 
 // Whether `after` is the summary `before`, with just this event added to it.
 pub spec fn is_counted(event: Event, before: Refusals, after: Refusals) -> Bool {
-  amount = amount_of(event, event.modifiers)
+  amount = amount_of(event)
   after.presses == before.presses + one_if(pressed_by(event) is not none)
     and after.repeats == before.repeats + one_if(event.action is :key_repeat(_))
     and after.releases == before.releases + one_if(released_by(event) is not none)

@@ -20,9 +20,9 @@ fn bytes_of(action: Action) -> Int {
 }
 
 fn combined(older: Event, newer: Event) -> Event? {
-  :scroll(_, a) = older.action else return newer
+  :scroll(older_at, a) = older.action else return newer
   :scroll(at, b) = newer.action else return newer
-  if older.modifiers != newer.modifiers { return none }
+  if older_at != at or older.modifiers != newer.modifiers { return none }
   sum = Amount { x: try i32.of(Int(a.x) + b.x), y: try i32.of(Int(a.y) + b.y) }
   Event { ..newer, action: :scroll(at, sum) }
 }

@@ -71,7 +71,7 @@ test "each press gets the user's very next release, and nothing sticks" (words: 
 data View {
   time: u32?,
   positions: Map<Text, Point> = Map(),
-  scrolled: Map<u8, (Int, Int)> = Map(),  // For each state of the modifiers.
+  scrolled: Map<(Point, u8), (Int, Int)> = Map(),  // For each position and state of the modifiers.
 }
 
 fn views(events: [Event]) -> List<View> {
@@ -83,9 +83,9 @@ fn views(events: [Event]) -> List<View> {
     }
 
     if event.action is :move(at) | :touch_move(_, at) | :scroll(at, _) { view.positions[name] = at }
-    if event.action is :scroll(_, amount) {
-      (x, y) = view.scrolled.get(event.modifiers) else (0, 0)
-      view.scrolled[event.modifiers] = (x + amount.x, y + amount.y)
+    if event.action is :scroll(at, amount) {
+      (x, y) = view.scrolled.get((at, event.modifiers)) else (0, 0)
+      view.scrolled[(at, event.modifiers)] = (x + amount.x, y + amount.y)
     }
   }
 
@@ -160,7 +160,9 @@ test "nothing is refused for room while two neighbors could merge" (words: Words
         for each_event in peek(queue, words) + [event] {
           if mover(each_event.action) is some(name) {
             if newest.get(name) is some(older) {
-              expect name == "wheel" and older.modifiers != each_event.modifiers
+              expect older.action is :scroll(a, _)
+                and each_event.action is :scroll(b, _)
+                and (a != b or older.modifiers != each_event.modifiers)
             }
 
             newest[name] = each_event

@@ -1,5 +1,6 @@
 // Makes up long sessions of input. Each uses few ids, so that presses and releases often match, and
-// is careless, so that they often don't.
+// is careless, so that they often don't. Its scrolls tend to stay at a position, or come back to
+// one.
 
 import input_queue { Action, Amount, Event, Point }
 import random { Rng }
@@ -17,13 +18,21 @@ pub fn session(seed: u32) -> List<Step> {
   ids = [[u16(0), 1, 2], similar_ids(edit rng), similar_ids(edit rng)][rng.below(3)]
   usual_modifiers = [u8(0), u8(rng.below(256))][rng.below(2)]
   rare_modifiers = usual_modifiers ^ u8(1 << rng.below(8))
+  places = similar_points(edit rng)
+  var wheel_at = places[0]
   for time in 0..300 {
+    match rng.below(32) {
+      0..=2 => wheel_at = places[rng.below(3)]
+      3 => wheel_at = point(edit rng)
+      else => {}
+    }
+
     if rng.below(steps_per_drain) == 0 {
       steps.push(:drain([1, 3, 50][rng.below(3)]))
     } else {
       id = ids[rng.below(3)]
       is_motion = rng.below(100) < motion_percent
-      action = if is_motion { motion(edit rng, id) } else { button(edit rng, id) }
+      action = if is_motion { motion(edit rng, id, wheel_at) } else { button(edit rng, id) }
       modifiers = if rng.below(20) == 0 { rare_modifiers } else { usual_modifiers }
       steps.push(:push(Event { time: u32(time), action, modifiers }))
     }
@@ -38,12 +47,19 @@ fn similar_ids(edit rng: Rng) -> [u16; 3] {
   [id, id ^ u16(1 << rng.below(8)), id ^ u16(256 << rng.below(8))]
 }
 
-fn motion(edit rng: Rng, id: u16) -> Action {
+// Any point, and two that differ from it in just one bit.
+fn similar_points(edit rng: Rng) -> [Point; 3] {
+  at = point(edit rng)
+  bit = i32.wrap(1 << rng.below(32))
+  [at, Point { ..at, x: at.x ^ bit }, Point { ..at, y: at.y ^ bit }]
+}
+
+fn motion(edit rng: Rng, id: u16, wheel_at: Point) -> Action {
   at = point(edit rng)
   match rng.below(3) {
     0 => :move(at)
     1 => :touch_move(id, at)
-    else => :scroll(at, Amount { x: distance(edit rng), y: distance(edit rng) })
+    else => :scroll(wheel_at, Amount { x: distance(edit rng), y: distance(edit rng) })
   }
 }
 
