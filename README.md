@@ -58,10 +58,17 @@ what's down.
 
 Every event is kept as it came until one doesn't fit. From then until you've emptied the queue,
 each stretch of motion between presses, repeats and releases shrinks to the pointer's newest
-movement, each finger's newest movement, and one scroll. That scroll has the sum of the amounts,
-and the newest time and position. A scroll stays apart from the last one if their modifiers differ,
-or if the sum wouldn't fit in 32 bits, and later scrolls are added to it. Movements still merge past
-both.
+movement, each finger's newest movement, and its scrolls. Movements merge past any scrolls.
+
+A scroll is added to the newest waiting scroll if they have exactly the same position and modifiers,
+there's no press, repeat or release between them, and the sum fits in 32 bits. Movements between
+them don't matter, and the sum has the newer one's time. Otherwise it stays apart and needs its own
+room, or is refused. It's never added to an older scroll, and two that stayed apart aren't tried
+again.
+
+**So scrolling while the mouse moves can fill the ring.** Each scroll at a new position takes 24
+bytes, so 170 of them fill 4 KB, and new presses are then refused. If your application doesn't care
+where it's scrolled, push every scroll at one position.
 
 ## Refusals
 
@@ -104,8 +111,9 @@ session in proved.stet. terms.stet defines their terms.
 - **Clicks land where they happened.** Each admitted click is delivered once, in order and
   unchanged, except that a key's second press becomes a repeat. Between any two clicks, you get the
   newest admitted movement of the pointer and of each finger, and the newest scroll's position.
-- **Scrolling adds up.** Between any two clicks, and so over a session, the delivered scrolls add up
-  exactly to the admitted ones, for each state of the modifiers.
+- **Scrolls land where they were made.** Between any two clicks, and so over a session, the
+  delivered scrolls add up exactly to the admitted ones, for each position and each state of the
+  modifiers.
 - **Order is kept.** What's delivered is what was admitted, in that order and with only some motion
   left out, apart from the amounts of merged scrolls.
 - **A refusal has its reason.** `not_down` and `already_down` come exactly when the table above

@@ -103,7 +103,8 @@ pub fn Packed.has_same_source(self, other: Packed) -> Bool {
 }
 
 // Returns one event that stands for two with the same source. Two scrolls have none if their sum
-// doesn't fit, or if their modifiers differ, since scrolling with Ctrl often means zooming.
+// doesn't fit, if their positions differ, since those may be in different panes, or if their
+// modifiers differ, since scrolling with Ctrl often means zooming.
 pub inline fn merge(older: Packed, newer: Packed) -> Packed? {
   proved require older.is_valid() and newer.is_valid()
   claim if result is some(both) {
@@ -122,7 +123,7 @@ pub inline fn merge(older: Packed, newer: Packed) -> Packed? {
   claim if result is none { newer.is_scroll() }
 
   if newer.kind() is not :scroll { return newer }
-  if older.modifiers() != newer.modifiers() { return none }
+  if older.position != newer.position or older.modifiers() != newer.modifiers() { return none }
   x = try low(older.amount).checked_add(low(newer.amount))
   y = try high(older.amount).checked_add(high(newer.amount))
   Packed { ..newer, amount: pair(x, y) }
