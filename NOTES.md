@@ -24,6 +24,8 @@
    summary of refusals.
 6. Waving the mouse doesn't cost me a keystroke: nothing is refused for room that merging would free.
 7. Pushing and draining never allocate.
+8. However I move or scroll during a stall, merging never takes quadratic time. For a given number
+   of fingers, a stall's time grows in step with its events, and its longest push with the ring.
 
 ## Other rules
 - A summary goes to the next drain, even if events from before those refusals are still queued.

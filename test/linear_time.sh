@@ -3,17 +3,19 @@
 # bounds its longest push too. Work is counted and not timed, so a busy machine changes nothing.
 set -eu
 
-# Runs CASES calls of a function in tests/stalls.tests, whose last argument is the stall's length.
-# Each has to return true, and take at most 24 times the work when it's 16 times as long.
-check() {
-  cases=$1 call=$2
-  report=$(stet eval tests/stalls.tests --cost "$call, each(250, 4000))")
-  echo "$report"
-  echo "$report" | grep -q "=> true (all $((2 * cases)) cases)"
-  echo "$report" | sed -n 's/.*cost for .*: \([0-9]*\) units of work.*/\1/p' | paste - - |
-    awk -v cases="$cases" '
-      $2 > 24 * $1 { print "case " NR " took " int($2 / $1) " times the work"; slow = 1 }
-      END { exit slow || NR != cases }'
+# Calls of the functions in tests/stalls.tests. Each has to return true, and take at most 24 times
+# the work when its stall is 16 times as long.
+stalls() {
+  lengths='each(250, 4000)'
+  for resting in 0 1; do
+    for is_zooming in true false; do echo "rest($resting, $is_zooming, $lengths)"; done
+  done
+  for seed in $(seq 200); do echo "any_stall($seed, $lengths)"; done
 }
 
-check 4 'rest(each(0, 1), each(true, false)'
+stalls | stet eval tests/stalls.tests --cost | awk -v stalls="$(stalls | wc -l)" '
+  /=>/ { stall = $0; short = 0 }
+  /cost for 250:/ { short = $4 }
+  /cost for 4000:/ && stall ~ /=> true \(all 2 cases\)/ && $4 <= 24 * short { passed++; next }
+  /cost for 4000:/ { print stall ": " short " units of work, and then " $4 }
+  END { print passed + 0 " of " stalls " stalls passed"; exit passed != stalls }'

@@ -1,6 +1,7 @@
 // Long stalls in large rings. test/linear_time.sh counts the work that they take.
 
 import input_queue { Action, Amount, Batch, Event, Point, Queue }
+import random
 
 fn at(x: Int, y: Int) -> Point { Point { x: i32(x), y: i32(y) } }
 
@@ -35,3 +36,60 @@ fn rest(resting: Int, is_zooming: Bool, scrolls: Int) -> Bool {
 test "40,000 scrolls that stay apart fit in 1 MB, beside a finger or a pointer that rests" {
   expect rest(each(0, 1), each(true, false), 40_000)
 }
+
+// How the user scrolls. The last three make each scroll stay apart from the one before.
+type Scrolling = never_scrolls | in_place | while_moving | while_zooming | too_far
+
+fn scroll(how: Scrolling, n: Int) -> Event? {
+  amount = Amount { x: 0, y: 1 }
+  match how {
+    :never_scrolls => none
+    :in_place => Event { time: 0, action: :scroll(at(0, 0), amount) }
+    :while_moving => Event { time: 0, action: :scroll(at(n, 0), amount) }
+    :while_zooming => Event { time: 0, action: :scroll(at(0, 0), amount), modifiers: u8(n % 2) }
+    :too_far => Event { time: 0, action: :scroll(at(0, 0), Amount { x: 0, y: i32.max_value() }) }
+  }
+}
+
+// Makes up a stall of four spells, whose shape depends only on the seed. In each spell, the pointer
+// and each of two fingers keep still, move once and rest, move now and then, or move all the time.
+// The ring may fill and refuse them, and the application may take the odd event. Returns whether
+// every event that was refused was counted.
+fn any_stall(seed: Int, spell: Int) -> Bool {
+  var rng = random.new(u32(seed)), events = List<Event>()
+  var queue = Queue.new([8, 32, 64][rng.below(3)] * spell), batch = Batch.new(1)
+  var refused = 0, counted = 0
+  for finger in [u16(1), 2] {
+    queue.push(Event { time: 0, action: :touch_down(finger, at(0, 0)) })
+  }
+
+  for _ in 0..4 {
+    how = Scrolling.all[rng.below(Scrolling.all.size)]
+    periods = List.filled_by(3, _ => [0, spell, spell.isqrt(), 1][rng.below(4)])
+    is_draining = rng.below(4) == 0
+    if rng.below(4) == 0 { events.push(Event { time: 0, action: :key_down(1) }) }
+    for n in 0..spell {
+      for mover, period in periods {
+        if period > 0 and n % period == 0 {
+          events.push(Event { time: 0, action: movement(mover, at(n, n)) })
+        }
+      }
+
+      if scroll(how, n) is some(event) { events.push(event) }
+      for event in events {
+        if queue.push(event).is_refused() { refused += 1 }
+      }
+
+      events.clear()
+      if is_draining and n % 2 == 0 {
+        queue.drain(edit batch)
+        counted += batch.refused.total()
+      }
+    }
+  }
+
+  queue.drain(edit batch)
+  counted + batch.refused.total() == refused
+}
+
+test "each refusal in a long stall is counted" (seed: u16) { expect any_stall(seed, 250) }
