@@ -51,8 +51,8 @@ those bits are up to you. events.stet has the types.
 | `move(point)`, `touch_move(finger, point)` | 16 | |
 | `scroll(point, amount)` | 24 | |
 
-A ring's size is a multiple of 8, and at least 32. The queue takes half as much again to track
-what's down.
+A ring's size is a multiple of 8, and at least 32. A queue takes twice that in all: the ring, half
+as much to track what's down, and half as much to find the motion that can be merged.
 
 ## Merging
 
@@ -94,10 +94,10 @@ tests/threads.tests does.
 
 Pushing and draining an event took 8 to 35 ns on a shared Xeon, depending on the kind of input and
 how busy the machine was (bench/main.stet). A push takes longer the more keys, buttons and fingers
-are down, and one push in each stall goes over the whole ring to merge it. If the pointer or a
-finger has moved and then rests, another's movement may have to search past each scroll that has
-stayed apart since. With a ring full of those, the longest push took 0.05 ms at 4 KB, 6 ms at 64 KB
-and 1.6 s at 1 MB.
+are down. For a given number of those, a stall's time grows in step with its events, whoever rests
+and whoever moves, and its longest push grows in step with the ring. That's usually the one push
+that goes over the whole ring to merge it. With a resting finger and a ring full of scrolls that
+stay apart, it took 0.003 ms at 4 KB, 0.05 ms at 64 KB and 1 ms at 1 MB.
 
 ## What's proved
 
@@ -135,5 +135,8 @@ tested that nothing is merged until the ring fills or after it has been emptied,
 merge just as "Merging" says, and that nothing is refused for room which that would free. So is the
 choice between `queued` and `merged` for motion. The tests check these on generated sessions,
 directly and against a plain version of the queue. Sharing a queue behind a lock is only tested too.
+
+So is the time that merging takes. test/linear_time.sh counts the work of 204 stalls, each at two
+lengths, and checks that it grows in step with them.
 
 The sizes that you give `Queue.new` and `Batch.new` are checked at run time, and a bad one panics.

@@ -30,12 +30,6 @@ pub proof fn tidy_after_merge(closed: [Event], open: [Event], at: Int, event: Ev
   thinned_without(closed + open[..at], open[at], open[at + 1..])
 }
 
-pub proof fn tidy_after_closing(closed: [Event], scrolls: [Event], open: [Event]) {
-  require is_tidy(closed, scrolls + open)
-  require every event in scrolls { mover(event) is some(:wheel) }
-  claim is_tidy(closed + scrolls, open)
-}
-
 pub proof fn tidy_after_drain(events: [Event], start: Int, count: Int) {
   require 0 <= start <= events.size, 0 <= count <= events.size
   require is_tidy(events[..start], events[start..])

@@ -31,6 +31,17 @@ fn mixed() -> List<Action> {
   actions
 }
 
+// Each scroll stays apart, and they all lie after the finger's one movement.
+fn resting_finger() -> List<Action> {
+  var actions: List<Action> = [:touch_down(1, point(0)), :touch_move(1, point(1))]
+  for n in 0..40_000 {
+    actions.extend([:scroll(point(n), Amount { x: 0, y: 1 }), :move(point(n))])
+  }
+
+  actions.push(:touch_up(1, point(1)))
+  actions
+}
+
 fn measure(name: Str, actions: [Action], ring_bytes: Size, pushes_per_drain: Int) {
   events = actions.map(action => Event { time: 0, action })
   var queue = Queue.new(ring_bytes), batch = Batch.new(64)
@@ -66,4 +77,5 @@ fn main() {
   measure("ten fingers, keeping up", ten_fingers(), 4096, 16)
   measure("ten fingers, stalled", ten_fingers(), 4096, 10_000)
   measure("mixed, stalled, 16 MB ring", mixed(), 16 << 20, 2_000_000)
+  measure("resting finger, 1 MB ring", resting_finger(), 1 << 20, 80_003)
 }
