@@ -1,17 +1,7 @@
 # Notes
 
 ## Open questions
-- **Does a refused click keep movements apart?** Here it doesn't. The application never sees that
-  click, and keeping them apart in a full ring would lose the pointer's newest position.
-- **May a held key fill the ring?** Here it may. Each repeat is kept, and keeps movements apart.
-  With the mouse moving, 170 repeats fill 4 KB, and new presses are then refused. The alternative is
-  to drop queued repeats to make room, which loses the characters that they'd type.
-- **Should a refused zoom count as a refused scroll?** Here `scroll_x` and `scroll_y` add up refused
-  scrolls whatever their modifiers, so an application that applies them would scroll by a zoom's
-  amount. The alternative is a sum for each of the 256 states of the modifiers.
-- **Should two scrolls that overflowed be tried again?** Here they stay apart, even if a scroll back
-  makes their sum fit. That's an exception to rule 6, which takes a sum beyond 32 bits in one stall.
-  The alternative is to look one scroll further back after each merge.
+None.
 
 ## Rules that must always hold
 1. No key, button or finger sticks: once I let go, a press that was delivered gets its release,
@@ -23,6 +13,7 @@
 5. Nothing vanishes silently: each event is delivered, merged into a later one, or counted in the
    summary of refusals.
 6. Waving the mouse doesn't cost me a keystroke: nothing is refused for room that merging would free.
+   "Merging" means merging as README.md describes it.
 7. Pushing and draining never allocate.
 8. However I move or scroll during a stall, merging never takes quadratic time. For a given number
    of fingers, a stall's time grows in step with its events, and its longest push with the ring.
@@ -35,3 +26,10 @@
 - Movements merge whatever their modifiers are, and keep the newest one's.
 - There's one keyboard and one pointer. A key's repeats aren't merged, since each types a character.
 - If a key's press was refused and the key then repeats as `key_down`, that's a new press.
+
+The owner has settled these:
+- A refused click doesn't keep movements apart, since the application never sees it.
+- A held key may fill the ring. Each repeat is kept, and keeps movements apart, so with the mouse
+  moving, 170 repeats fill 4 KB.
+- The summary's scroll sums cover all refused scrolls, whatever their position or modifiers.
+- Two scrolls that overflowed stay apart, even if a scroll back makes their sum fit.

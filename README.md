@@ -82,7 +82,9 @@ where it's scrolled, push every scroll at one position.
 | `already_down` | It's a second press of a button or a finger. A key's is taken as `key_repeat`. |
 
 `batch.refused` counts the `presses`, `repeats`, `releases`, `moves` and `scrolls` that were refused
-since the last drain, and adds up those scrolls in `scroll_x` and `scroll_y`.
+since the last drain, and adds up those scrolls in `scroll_x` and `scroll_y`. These sums cover all
+refused scrolls, whatever their position or modifiers. They're for accounting, so don't apply them
+as a scroll.
 
 The queue can only deliver a release that you push. If your platform stops reporting them when a
 window loses focus, push them yourself.

@@ -8,7 +8,8 @@ pub data Refusals {
   moves: Int = 0,     // Of the pointer and fingers.
   scrolls: Int = 0,
 
-  // The refused scrolls' amounts, added up, in a type that's too wide for them to overflow.
+  // The refused scrolls' amounts, added up, in a type that's too wide for them to overflow. They
+  // mix all positions and modifiers, so they're for accounting, and not to be applied as a scroll.
   scroll_x: i128 = 0,
   scroll_y: i128 = 0,
 }
