@@ -98,7 +98,6 @@ pub fn Backlog.drain(edit self, edit out: [Event]) -> Size {
   spec start = @run_start()
   var size = 0
   while size < out.size and @ring.used > 0 {
-    invariant 0 <= size <= min(out.size, before.events.size)
     invariant out[..size] == before.events[..size] and @ring.events == before.events[size..]
 
     out[size] = @ring.pop().unpack()
@@ -244,8 +243,6 @@ inline fn Backlog.find_same_source(self, event: Packed) -> Int? {
   }
 
   for entry in 0..@run.size {
-    invariant every i in 0..entry { mover(@run.events[@run.indexes[i]]) != mover(event.unpack()) }
-
     if @ring.get(@place_of(entry)).has_same_source(event) { return entry }
   }
 

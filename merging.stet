@@ -1,6 +1,6 @@
 // Lemmas about `stands_for`, which let the proofs put single merges together.
 
-import ./events { Event, Point }
+import ./events { Event }
 import ./terms {
   Target, View, clicks_in, is_all_motion, is_merge, keeps_order, scrolled, stands_for,
 }
@@ -64,9 +64,6 @@ pub proof fn same_clicks_and_totals(a: [Event], b: [Event]) {
   claim clicks_in(a) == clicks_in(b)
   claim every target: Target { scrolled(a, target) == scrolled(b, target) }
 
-  any_target = Target { at: Point { x: 0, y: 0 }, modifiers: 0 }
-  view_has_clicks_and_totals(any_target, a)
-  view_has_clicks_and_totals(any_target, b)
   prove every target: Target { scrolled(a, target) == scrolled(b, target) } by {
     view_has_clicks_and_totals(target, a)
     view_has_clicks_and_totals(target, b)

@@ -53,6 +53,7 @@ pub inline fn Run.push(edit self, event: Packed) {
   spec before = @distances
   prove 2 * @events.size <= words_in(@events)
   for entry in 0..@size {
+    // The entries so far lie further back by the new event's size, and the rest are as they were.
     invariant every i in 0..entry { @distances[i] == before[i] + event.size() }
     invariant every i in entry..@size { @distances[i] == before[i] }
 
@@ -73,7 +74,6 @@ pub inline fn Run.replace_at_end(edit self, entry: Int, event: Packed) {
   claim @distances.size == old @distances.size
 
   spec before = @distances
-  prove words_in(@events) <= 3 * @events.size
   prove every i in 0..@size { 0 <= before[i] <= words_in(@events) }
   for later in entry + 1..@size {
     invariant every i in 0..entry { @distances[i] == before[i] }
@@ -115,11 +115,7 @@ pub inline fn Run.keep_last(edit self, words: Int, drained: ProofOnly<Int>) {
   claim @events == (old @events)[drained..] and @distances.size == old @distances.size
 
   var gone = 0
-  while gone < @size and @distances[gone] > words {
-    invariant every i in 0..gone { @indexes[i] < drained }
-
-    gone += 1
-  }
+  while gone < @size and @distances[gone] > words { gone += 1 }
 
   prove gone == @size or @indexes[gone] >= drained
   @size -= gone
