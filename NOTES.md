@@ -14,9 +14,18 @@ None.
    summary of refusals.
 6. Waving the mouse doesn't cost me a keystroke: nothing is refused for room that merging would free.
    "Merging" means merging as README.md describes it.
-7. Pushing and draining never allocate.
+7. Pushing, draining, cancelling and asking never allocate.
 8. However I move or scroll during a stall, merging never takes quadratic time. For a given number
    of fingers, a stall's time grows in step with its events, and its longest push with the ring.
+9. Losing focus leaves nothing stuck: however full the queue is, cancelling all queues exactly one
+   cancel for each thing that was down, and none for anything else.
+10. What the queue says is down is exactly what my application would have down if it drained the
+    queue now.
+11. Cancelling all puts each cancel where the pointer or that finger last was, even if movements
+    were merged or refused.
+12. Cancelling and asking never panic, and take time at most in step with the number of things down.
+    Only the ring limits that number.
+13. A queue allocates at most three times its ring.
 
 ## Other rules
 - A summary goes to the next drain, even if events from before those refusals are still queued.
