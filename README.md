@@ -45,11 +45,15 @@ those bits are up to you. events.stet has the types.
 | Action | Bytes in the ring | Also reserves |
 |-|-|-|
 | `key_down(key)` | 8 | 8 |
-| `key_repeat(key)`, `key_up(key)` | 8 | |
+| `key_repeat(key)`, `key_up(key)`, `key_cancel(key)` | 8 | |
 | `button_down(button, point)`, `touch_down(finger, point)` | 16 | 16 |
-| `button_up(button, point)`, `touch_up(finger, point)`, `touch_cancel(finger, point)` | 16 | |
+| `button_up(button, point)`, `button_cancel(button, point)` | 16 | |
+| `touch_up(finger, point)`, `touch_cancel(finger, point)` | 16 | |
 | `move(point)`, `touch_move(finger, point)` | 16 | |
 | `scroll(point, amount)` | 24 | |
+
+A cancel says that a press was abandoned, so don't click or drop anything for it. It's a release
+under every rule here, and it's delivered as a cancel, never as an `up`.
 
 A ring's size is a multiple of 8, and at least 32. A queue takes twice that in all: the ring, half
 as much to track what's down, and half as much to find the motion that can be merged.

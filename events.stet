@@ -12,12 +12,15 @@ pub data Point { x: i32, y: i32 }
 // sums are exact.
 pub data Amount { x: i32, y: i32 }
 
+// A cancel is a release which says that its press was abandoned, so it shouldn't click or drop.
 pub type Action =
   | key_down(Key)
   | key_repeat(Key)
   | key_up(Key)
+  | key_cancel(Key)
   | button_down(Button, Point)
   | button_up(Button, Point)
+  | button_cancel(Button, Point)
   | move(Point)
   | scroll(Point, Amount)
   | touch_down(Finger, Point)

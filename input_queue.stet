@@ -152,9 +152,9 @@ inline fn Queue.admit(edit self, event: Event) -> Outcome {
   match event.action {
     :key_down(key) => @press(Control.key(key), packed)
     :key_repeat(key) => if @held.has(Control.key(key)) { @append(packed) } else { :not_down }
-    :key_up(key) => @release(Control.key(key), packed)
+    :key_up(key) | :key_cancel(key) => @release(Control.key(key), packed)
     :button_down(button, _) => @press(Control.button(button), packed)
-    :button_up(button, _) => @release(Control.button(button), packed)
+    :button_up(button, _) | :button_cancel(button, _) => @release(Control.button(button), packed)
     :touch_down(finger, _) => @press(Control.finger(finger), packed)
     :touch_up(finger, _) | :touch_cancel(finger, _) => @release(Control.finger(finger), packed)
     :touch_move(finger, _) if not @held.has(Control.finger(finger)) => :not_down

@@ -61,7 +61,9 @@ test "a press is refused unless its release fits too" {
 test "nothing else can take a release's room, even after its press is drained" {
   (press, release) = each(
     (Action.key_down(1), Action.key_up(1)),
+    (Action.key_down(1), Action.key_cancel(1)),
     (Action.button_down(1, at(1)), Action.button_up(1, at(2))),
+    (Action.button_down(1, at(1)), Action.button_cancel(1, at(2))),
     (Action.touch_down(1, at(1)), Action.touch_up(1, at(2))),
     (Action.touch_down(1, at(1)), Action.touch_cancel(1, at(2))),
   )
@@ -88,6 +90,12 @@ test "what follows a refused press is refused too, even when there's room again"
   batch = queue.next_batch()
   expect batch.events().is_empty()
   expect batch.refused == Refusals { repeats: 1, releases: 2, moves: 1 }
+}
+
+test "a cancel of what isn't down is counted as a refused release" {
+  var queue = Queue.new(64)
+  expect queue.send(each(:key_cancel(1), :button_cancel(1, at(1)))) == :not_down
+  expect queue.is_empty() and queue.next_batch().refused == Refusals { releases: 1 }
 }
 
 test "a second press is a repeat for a key, and is refused for a button or a finger" {

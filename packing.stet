@@ -12,18 +12,20 @@ pub const max_words = 3
 // The words beyond `size()` mean nothing, and aren't stored.
 pub data Packed { header: u64, position: u64 = 0, amount: u64 = 0 }
 
-table Kind     | words: u64 {
-  key_down     | 1
-  key_repeat   | 1
-  key_up       | 1
-  button_down  | 2
-  button_up    | 2
-  move         | 2
-  scroll       | 3
-  touch_down   | 2
-  touch_move   | 2
-  touch_up     | 2
-  touch_cancel | 2
+table Kind      | words: u64 {
+  key_down      | 1
+  key_repeat    | 1
+  key_up        | 1
+  key_cancel    | 1
+  button_down   | 2
+  button_up     | 2
+  button_cancel | 2
+  move          | 2
+  scroll        | 3
+  touch_down    | 2
+  touch_move    | 2
+  touch_up      | 2
+  touch_cancel  | 2
 }
 
 // The number of words that the event takes. No header can make it 0, so a walk always moves on.
@@ -36,8 +38,10 @@ pub inline fn pack(event: Event) -> Packed {
     :key_down(key) => Packed { header: header(event, :key_down, key) }
     :key_repeat(key) => Packed { header: header(event, :key_repeat, key) }
     :key_up(key) => Packed { header: header(event, :key_up, key) }
+    :key_cancel(key) => Packed { header: header(event, :key_cancel, key) }
     :button_down(button, at) => with_position(header(event, :button_down, button), at)
     :button_up(button, at) => with_position(header(event, :button_up, button), at)
+    :button_cancel(button, at) => with_position(header(event, :button_cancel, button), at)
     :move(at) => with_position(header(event, :move, 0), at)
     :touch_down(finger, at) => with_position(header(event, :touch_down, finger), at)
     :touch_move(finger, at) => with_position(header(event, :touch_move, finger), at)
@@ -64,8 +68,10 @@ pub inline fn Packed.unpack(self) -> Event {
       :key_down => :key_down(id)
       :key_repeat => :key_repeat(id)
       :key_up => :key_up(id)
+      :key_cancel => :key_cancel(id)
       :button_down => :button_down(u8(id), at)
       :button_up => :button_up(u8(id), at)
+      :button_cancel => :button_cancel(u8(id), at)
       :move => :move(at)
       :touch_down => :touch_down(id, at)
       :touch_move => :touch_move(id, at)
@@ -168,7 +174,7 @@ pub spec fn Packed.is_valid(self) -> Bool {
   if u8.wrap(@header) >> 2 >= Kind.all.size { return false }
   id = u16.wrap(@header >> 16)
   @size() == @kind().words and match @kind() {
-    :button_down | :button_up => id <= 0xff
+    :button_down | :button_up | :button_cancel => id <= 0xff
     :move | :scroll => id == 0
     else => true
   }

@@ -20,6 +20,8 @@ fn words(action: Action) -> Int { pack(Event { time: 0, action }).size() }
 
 test words {
   :key_down(4)                                         => 1
+  :key_cancel(4)                                       => 1
+  :button_cancel(1, Point { x: 0, y: 0 })              => 2
   :button_up(1, Point { x: 0, y: 0 })                  => 2
   :scroll(Point { x: 0, y: 0 }, Amount { x: 0, y: 1 }) => 3
 }

@@ -26,7 +26,12 @@ pub fn record(edit refusals: Refusals, action: Action) {
   match action {
     :key_down(_) | :button_down(_, _) | :touch_down(_, _) => refusals.presses += 1
     :key_repeat(_) => refusals.repeats += 1
-    :key_up(_) | :button_up(_, _) | :touch_up(_, _) | :touch_cancel(_, _) => refusals.releases += 1
+    :key_up(_)
+      | :key_cancel(_)
+      | :button_up(_, _)
+      | :button_cancel(_, _)
+      | :touch_up(_, _)
+      | :touch_cancel(_, _) => refusals.releases += 1
     :move(_) | :touch_move(_, _) => refusals.moves += 1
     :scroll(_, amount) => {
       refusals.scrolls += 1

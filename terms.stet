@@ -9,7 +9,7 @@ pub spec fn words_for(event: Event) -> Int {
   claim 1 <= result <= 3
 
   match event.action {
-    :key_down(_) | :key_repeat(_) | :key_up(_) => 1
+    :key_down(_) | :key_repeat(_) | :key_up(_) | :key_cancel(_) => 1
     :scroll(_, _) => 3
     else => 2
   }
@@ -35,8 +35,8 @@ pub spec fn pressed_by(event: Event) -> Input? {
 
 pub spec fn released_by(event: Event) -> Input? {
   match event.action {
-    :key_up(key) => :key(key)
-    :button_up(button, _) => :button(button)
+    :key_up(key) | :key_cancel(key) => :key(key)
+    :button_up(button, _) | :button_cancel(button, _) => :button(button)
     :touch_up(finger, _) | :touch_cancel(finger, _) => :finger(finger)
     else => none
   }

@@ -13,7 +13,7 @@ type PlainQueue {
 
 fn bytes_of(action: Action) -> Int {
   match action {
-    :key_down(_) | :key_repeat(_) | :key_up(_) => 8
+    :key_down(_) | :key_repeat(_) | :key_up(_) | :key_cancel(_) => 8
     :scroll(_, _) => 24
     else => 16
   }

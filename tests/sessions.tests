@@ -69,8 +69,10 @@ fn button(edit rng: Rng, id: u16) -> Action {
     :key_down(id),
     :key_repeat(id),
     :key_up(id),
+    :key_cancel(id),
     :button_down(u8.wrap(id), at),
     :button_up(u8.wrap(id), at),
+    :button_cancel(u8.wrap(id), at),
     :touch_down(id, at),
     :touch_up(id, at),
     :touch_cancel(id, at),
@@ -91,8 +93,8 @@ fn distance(edit rng: Rng) -> i32 {
 // The name of the key, button or finger that an action is about.
 pub fn control(action: Action) -> Text? {
   match action {
-    :key_down(key) | :key_repeat(key) | :key_up(key) => "key {key}"
-    :button_down(id, _) | :button_up(id, _) => "button {id}"
+    :key_down(key) | :key_repeat(key) | :key_up(key) | :key_cancel(key) => "key {key}"
+    :button_down(id, _) | :button_up(id, _) | :button_cancel(id, _) => "button {id}"
     :touch_down(id, _) | :touch_move(id, _) | :touch_up(id, _) | :touch_cancel(id, _) =>
       "finger {id}"
     :move(_) | :scroll(_, _) => none
@@ -114,5 +116,6 @@ pub fn is_press(action: Action) -> Bool {
 }
 
 pub fn is_release(action: Action) -> Bool {
-  action is :key_up(_) | :button_up(_, _) | :touch_up(_, _) | :touch_cancel(_, _)
+  action is :key_up(_) | :button_up(_, _) | :touch_up(_, _)
+    or action is :key_cancel(_) | :button_cancel(_, _) | :touch_cancel(_, _)
 }
