@@ -5,6 +5,9 @@ pub type Key = u16
 pub type Button = u8
 pub type Finger = u16
 
+// Something that can be held down.
+pub type Input = key(Key) | button(Button) | finger(Finger)
+
 // A position, in the caller's own unit, such as pixels or 256ths of one.
 pub data Point { x: i32, y: i32 }
 

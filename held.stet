@@ -1,13 +1,29 @@
 // The keys, buttons and fingers that are down.
 
-import ./events { Button, Finger, Key }
+import ./events { Button, Finger, Input, Key }
 
-// One key, button or finger.
+// An `Input` as one number, which makes a long list of them ten times as fast to search.
 pub type Control { code: u32 }
 
 pub fn Control.key(key: Key) -> Control { Control { code: u32(key) } }
 pub fn Control.button(button: Button) -> Control { Control { code: (1 << 16) | u32(button) } }
 pub fn Control.finger(finger: Finger) -> Control { Control { code: (2 << 16) | u32(finger) } }
+
+pub fn Control.of(input: Input) -> Control {
+  match input {
+    :key(key) => Control.key(key)
+    :button(button) => Control.button(button)
+    :finger(finger) => Control.finger(finger)
+  }
+}
+
+pub fn Control.input(self) -> Input {
+  match @code >> 16 {
+    0 => :key(u16.wrap(@code))
+    1 => :button(u8.wrap(@code))
+    else => :finger(u16.wrap(@code))
+  }
+}
 
 // The words that a control's release takes in the ring.
 pub fn Control.release_size(self) -> Int {
@@ -35,6 +51,9 @@ pub fn Held.new(capacity: Size) -> Held {
 
 pub spec fn Held.capacity(self) -> Int { @controls.size }
 
+// What's down, oldest press first.
+pub inline fn Held.all(self) -> [Control] { @controls[..@size] }
+
 pub inline fn Held.has(self, control: Control) -> Bool { @controls[..@size].has(control) }
 
 pub fn Held.add(edit self, control: Control) {
@@ -56,7 +75,7 @@ pub fn Held.remove(edit self, control: Control) -> Bool {
 
   at = @controls[..@size].find(control) else return false
   @size -= 1
-  @controls[at] = @controls[@size]
+  @controls.copy_items(at + 1, at, @size - at)
   @reserved -= control.release_size()
   true
 }

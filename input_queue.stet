@@ -13,8 +13,8 @@ import ./merging { stands_for_itself }
 import ./packing { Packed, pack }
 import ./refusals
 import ./terms {
-  Input, is_click, is_counted, is_thinned, needed_by, pressed_by, released_by, stands_for,
-  words_for, words_in,
+  is_click, is_counted, is_thinned, needed_by, pressed_by, released_by, stands_for, words_for,
+  words_in,
 }
 
 pub type Event = events.Event
@@ -24,6 +24,7 @@ pub type Amount = events.Amount
 pub type Key = events.Key
 pub type Button = events.Button
 pub type Finger = events.Finger
+pub type Input = events.Input
 pub type Refusals = refusals.Refusals
 
 const word_bytes = 8
@@ -147,6 +148,22 @@ pub fn Queue.drain(edit self, edit batch: Batch) {
   batch.refused = replace(edit @refused, Refusals {})
 }
 
+// Something is down from its admitted press until its release is pushed, whatever has been drained.
+pub fn Queue.is_down(self, input: Input) -> Bool {
+  claim never allocates
+  claim never panics
+
+  @held.has(Control.of(input))
+}
+
+// All that's down, oldest press first, as in `for input in queue.down() { … }`.
+pub fn Queue.down(self) -> Inputs {
+  claim never allocates
+  claim never panics
+
+  Inputs { controls: @held.all() }
+}
+
 inline fn Queue.admit(edit self, event: Event) -> Outcome {
   packed = pack(event)
   match event.action {
@@ -189,6 +206,20 @@ inline fn Queue.append(edit self, event: Packed) -> Outcome {
   }
 }
 
+// Goes through what's down. It borrows from its queue.
+pub type Inputs { controls: [Control] }
+
+pub Inputs is Iterator {
+  fn next(edit self) -> Input? {
+    claim never allocates
+    claim never panics
+
+    control = try @controls.first()
+    @controls = @controls[1..]
+    control.input()
+  }
+}
+
 // What a drain fills in. Make one, and use it for every drain.
 pub type Batch { slots: List<Event>, size: Size = 0, pub readonly refused: Refusals = Refusals {} }
   where size <= slots.size
@@ -209,14 +240,6 @@ pub fn Batch.events(self) -> [Event] { @slots[..@size] }
 
 // The events that later drains will hand over, oldest first.
 internal spec fn Queue.waiting(self) -> [Event] { @backlog.ring.events }
-
-internal spec fn Queue.is_down(self, input: Input) -> Bool {
-  match input {
-    :key(key) => @held.has(Control.key(key))
-    :button(button) => @held.has(Control.button(button))
-    :finger(finger) => @held.has(Control.finger(finger))
-  }
-}
 
 // What the event counts as, if it's pushed now.
 internal spec fn Queue.reading_of(self, event: Event) -> Event {

@@ -1,11 +1,11 @@
 // The promises of SPEC.md, for any pushes and drains in any order. This file is only here for its
 // proofs, and the package's users can't import it.
 
-import ./events { Event }
+import ./events { Event, Input }
 import ./input_queue { Batch, Capacity, Queue }
 import ./merging { same_clicks_and_totals, stands_for_between, stands_for_in_turn }
 import ./terms {
-  Input, Target, clicks_in, is_click, keeps_order, needed_by, pressed_by, released_by, scrolled,
+  Target, clicks_in, is_click, keeps_order, needed_by, pressed_by, released_by, scrolled,
   stands_for,
 }
 

@@ -1,7 +1,7 @@
 // The terms that the claims are written in. They're about events as an application sees them, and
 // share no code with the queue, so that one slip can't change both. None of this is compiled.
 
-import ./events { Amount, Button, Event, Finger, Key, Point }
+import ./events { Amount, Event, Finger, Input, Point }
 import ./refusals { Refusals }
 
 // The words that an event takes in the ring.
@@ -20,9 +20,6 @@ pub spec fn words_in(events: [Event]) -> Int {
 
   events.sum(event => words_for(event))
 }
-
-// Something that can be held down.
-pub spec type Input = key(Key) | button(Button) | finger(Finger)
 
 pub spec fn pressed_by(event: Event) -> Input? {
   match event.action {

@@ -1,12 +1,12 @@
 // Compares the queue with a plain version, which keeps whole events in a list.
 
-import input_queue { Action, Amount, Batch, Event, Outcome, Queue, Refusals }
+import input_queue { Action, Amount, Batch, Event, Input, Outcome, Queue, Refusals }
 import ./sessions { Step, Words, control, is_press, is_release, mover, session }
 
 type PlainQueue {
   bytes: Int,
   events: List<Event> = [],
-  release_bytes: Map<Text, Int> = Map(),  // For each control that's down.
+  release_bytes: Map<Input, Int> = Map(),  // For each control that's down, oldest press first.
   is_merging: Bool = false,
   refused: List<Action> = [],
 }
@@ -51,7 +51,7 @@ fn PlainQueue.try_adding(edit self, event: Event) -> Outcome {
   next.append(event)
   if control(event.action) is some(name) {
     if is_press(event.action) { next.release_bytes[name] = bytes_of(event.action) }
-    if is_release(event.action) { _ = next.release_bytes.swap_remove(name) }
+    if is_release(event.action) { next.release_bytes.retain((other, _) => other != name) }
   }
 
   needed = next.events.sum(e => bytes_of(e.action)) + next.release_bytes.values().sum()
@@ -124,6 +124,10 @@ fn compare(words: Words, steps: [Step]) {
     }
 
     expect queue.is_empty() == plain.events.is_empty()
+    expect queue.down().list() == plain.release_bytes.keys()
+    if step is :push(event) and control(event.action) is some(input) {
+      expect queue.is_down(input) == plain.release_bytes.has(input)
+    }
   }
 }
 

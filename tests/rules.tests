@@ -1,7 +1,7 @@
 // Checks the rules in NOTES.md from the application's side, by comparing what was sent with what
 // arrived. Unlike the plain version, these tests know nothing of when or how the queue merges.
 
-import input_queue { Action, Amount, Batch, Event, Point, Queue, Refusals }
+import input_queue { Action, Amount, Batch, Event, Input, Point, Queue, Refusals }
 import ./sessions { Words, control, is_press, is_release, mover, session }
 
 data Run {
@@ -52,7 +52,7 @@ fn play(words: Words, seed: u32) -> Run {
 test "each press gets the user's very next release, and nothing sticks" (words: Words, seed: u32) {
   run = play(words, seed)
   releases = (run.admitted + run.refused).filter(e => is_release(e.action)).sorted_by(e => e.time)
-  var due = Map<Text, Event>()
+  var due = Map<Input, Event>()
   for event in run.delivered {
     name = control(event.action) else continue
     expect due.has(name) != is_press(event.action)
@@ -172,5 +172,32 @@ test "nothing is refused for room while two neighbors could merge" (words: Words
         }
       }
     }
+  }
+}
+
+// What an application has down once it has had these events, oldest press first.
+fn down_after(events: [Event]) -> List<Input> {
+  var down = List<Input>()
+  for event in events {
+    input = control(event.action) else continue
+    if is_press(event.action) { down.push(input) }
+    if is_release(event.action) { down.retain(other => other != input) }
+  }
+
+  down
+}
+
+test "what's down is what the application would have down if it drained now" (
+  words: Words,
+  seed: u32,
+) {
+  var queue = Queue.new(8 * words), run = Run {}
+  for step in session(seed) {
+    match step {
+      :push(event) => run.push(edit queue, event)
+      :drain(max_events) => run.drain(edit queue, max_events)
+    }
+
+    expect queue.down().list() == down_after(run.delivered + peek(queue, words))
   }
 }

@@ -2,7 +2,7 @@
 // is careless, so that they often don't. Its scrolls tend to stay at a position, or come back to
 // one.
 
-import input_queue { Action, Amount, Event, Point }
+import input_queue { Action, Amount, Event, Input, Point }
 import random { Rng }
 
 pub type Step = push(Event) | drain(Size)
@@ -90,13 +90,12 @@ fn distance(edit rng: Rng) -> i32 {
   }
 }
 
-// The name of the key, button or finger that an action is about.
-pub fn control(action: Action) -> Text? {
+// The key, button or finger that an action is about.
+pub fn control(action: Action) -> Input? {
   match action {
-    :key_down(key) | :key_repeat(key) | :key_up(key) | :key_cancel(key) => "key {key}"
-    :button_down(id, _) | :button_up(id, _) | :button_cancel(id, _) => "button {id}"
-    :touch_down(id, _) | :touch_move(id, _) | :touch_up(id, _) | :touch_cancel(id, _) =>
-      "finger {id}"
+    :key_down(key) | :key_repeat(key) | :key_up(key) | :key_cancel(key) => :key(key)
+    :button_down(id, _) | :button_up(id, _) | :button_cancel(id, _) => :button(id)
+    :touch_down(id, _) | :touch_move(id, _) | :touch_up(id, _) | :touch_cancel(id, _) => :finger(id)
     :move(_) | :scroll(_, _) => none
   }
 }
