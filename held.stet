@@ -1,6 +1,7 @@
 // The keys, buttons and fingers that are down.
 
-import ./events { Button, Finger, Input, Key }
+import ./events { Button, Finger, Input, Key, Point }
+import ./touches { Touches }
 
 // An `Input` as one number, which makes a long list of them ten times as fast to search.
 pub type Control { code: u32 }
@@ -35,6 +36,7 @@ pub fn Control.release_size(self) -> Int {
 pub type Held {
   controls: List<Control>,
   size: Size = 0,
+  touches: Touches,
   pub readonly reserved: Int = 0,  // The words that their releases will need.
 } where size <= controls.size
   claim @reserved == @controls[..@size].sum(control => control.release_size())
@@ -42,11 +44,14 @@ pub type Held {
     every i in 0..j { @controls[i] != @controls[j] }
   }
 
+// The capacity is the ring's, in words.
 pub fn Held.new(capacity: Size) -> Held {
+  require capacity >= 2
   claim result.capacity() == capacity and result.reserved == 0
   claim every control: Control { not result.has(control) }
 
-  Held { controls: List.filled(capacity, Control.key(0)) }
+  // Each finger reserves two words, and the newest needed two more for its press.
+  Held { controls: List.filled(capacity, Control.key(0)), touches: Touches.new(capacity / 2 - 1) }
 }
 
 pub spec fn Held.capacity(self) -> Int { @controls.size }
@@ -56,8 +61,16 @@ pub inline fn Held.all(self) -> [Control] { @controls[..@size] }
 
 pub inline fn Held.has(self, control: Control) -> Bool { @controls[..@size].has(control) }
 
-pub fn Held.add(edit self, control: Control) {
-  proved require not @has(control) and @reserved < @capacity()
+pub fn Held.position(self, finger: Finger) -> Point? { @touches.position(finger) }
+
+// Returns whether the finger is down.
+pub inline fn Held.move(edit self, finger: Finger, point: Point) -> Bool {
+  @touches.move(finger, point)
+}
+
+// The point is ignored unless the control is a finger.
+pub fn Held.add(edit self, control: Control, point: Point) {
+  proved require not @has(control) and @reserved + 2 * control.release_size() <= @capacity()
   claim @capacity() == (old self).capacity()
   claim @reserved == old @reserved + control.release_size()
   claim every other: Control { @has(other) == (other == control or (old self).has(other)) }
@@ -65,6 +78,7 @@ pub fn Held.add(edit self, control: Control) {
   @controls[@size] = control
   @size += 1
   @reserved += control.release_size()
+  if control.input() is :finger(finger) { @touches.add(finger, point) }
 }
 
 // Returns whether the control was down.
@@ -77,5 +91,6 @@ pub fn Held.remove(edit self, control: Control) -> Bool {
   @size -= 1
   @controls.copy_items(at + 1, at, @size - at)
   @reserved -= control.release_size()
+  if control.input() is :finger(finger) { @touches.remove(finger) }
   true
 }

@@ -46,6 +46,7 @@ pub fn Outcome.is_refused(self) -> Bool { self is :no_room | :not_down | :alread
 pub type Queue {
   backlog: Backlog,
   held: Held,  // The controls whose press has been admitted, and whose release hasn't come.
+  pointer: Point? = none,
   refused: Refusals = Refusals {},
 }
   // The releases of all that's down fit in the ring.
@@ -164,18 +165,44 @@ pub fn Queue.down(self) -> Inputs {
   Inputs { controls: @held.all() }
 }
 
+// Where the newest `move` or button event that was pushed happened, even if it was refused.
+pub fn Queue.pointer_position(self) -> Point? {
+  claim never allocates
+  claim never panics
+
+  @pointer
+}
+
+// Where a finger that's down was pressed or last moved to, even if that movement was refused.
+pub fn Queue.finger_position(self, finger: Finger) -> Point? {
+  claim never allocates
+  claim never panics
+
+  @held.position(finger)
+}
+
 inline fn Queue.admit(edit self, event: Event) -> Outcome {
   packed = pack(event)
   match event.action {
     :key_down(key) => @press(Control.key(key), packed)
     :key_repeat(key) => if @held.has(Control.key(key)) { @append(packed) } else { :not_down }
     :key_up(key) | :key_cancel(key) => @release(Control.key(key), packed)
-    :button_down(button, _) => @press(Control.button(button), packed)
-    :button_up(button, _) | :button_cancel(button, _) => @release(Control.button(button), packed)
+    :button_down(button, at) => {
+      @pointer = at
+      @press(Control.button(button), packed)
+    }
+    :button_up(button, at) | :button_cancel(button, at) => {
+      @pointer = at
+      @release(Control.button(button), packed)
+    }
+    :move(at) => {
+      @pointer = at
+      @append(packed)
+    }
+    :scroll(_, _) => @append(packed)
     :touch_down(finger, _) => @press(Control.finger(finger), packed)
     :touch_up(finger, _) | :touch_cancel(finger, _) => @release(Control.finger(finger), packed)
-    :touch_move(finger, _) if not @held.has(Control.finger(finger)) => :not_down
-    :touch_move(_, _) | :move(_) | :scroll(_, _) => @append(packed)
+    :touch_move(finger, at) => if @held.move(finger, at) { @append(packed) } else { :not_down }
   }
 }
 
@@ -185,7 +212,7 @@ inline fn Queue.press(edit self, control: Control, event: Packed) -> Outcome {
   if @held.has(control) { return :already_down }
   keep_free = @held.reserved + control.release_size()
   if @backlog.add(event, keep_free) is :no_room { return :no_room }
-  @held.add(control)
+  @held.add(control, event.point())
   :queued
 }
 

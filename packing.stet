@@ -60,7 +60,7 @@ pub inline fn Packed.unpack(self) -> Event {
   claim words_for(result) == @size()
 
   id = u16.wrap(@header >> 16)
-  at = Point { x: low(@position), y: high(@position) }
+  at = @point()
   Event {
     time: u32(@header >> 32),
     modifiers: @modifiers(),
@@ -81,6 +81,9 @@ pub inline fn Packed.unpack(self) -> Event {
     },
   }
 }
+
+// This means nothing for a key's event.
+pub inline fn Packed.point(self) -> Point { Point { x: low(@position), y: high(@position) } }
 
 // Whether this is a movement or a scroll, which are the events that can be merged.
 pub inline fn Packed.is_motion(self) -> Bool {

@@ -1,6 +1,6 @@
 // Compares the queue with a plain version, which keeps whole events in a list.
 
-import input_queue { Action, Amount, Batch, Event, Input, Outcome, Queue, Refusals }
+import input_queue { Action, Amount, Batch, Event, Input, Outcome, Point, Queue, Refusals }
 import ./sessions { Step, Words, control, is_press, is_release, mover, session }
 
 type PlainQueue {
@@ -9,6 +9,7 @@ type PlainQueue {
   release_bytes: Map<Input, Int> = Map(),  // For each control that's down, oldest press first.
   is_merging: Bool = false,
   refused: List<Action> = [],
+  history: List<(Action, Outcome)> = [],  // All that was ever pushed.
 }
 
 fn bytes_of(action: Action) -> Int {
@@ -62,6 +63,32 @@ fn PlainQueue.try_adding(edit self, event: Event) -> Outcome {
 }
 
 fn PlainQueue.push(edit self, event: Event) -> Outcome {
+  outcome = @offer(event)
+  @history.push((event.action, outcome))
+  outcome
+}
+
+fn PlainQueue.pointer_position(self) -> Point? {
+  for (action, _) in reverse @history {
+    if action is :move(at) | :button_down(_, at) | :button_up(_, at) | :button_cancel(_, at) {
+      return at
+    }
+  }
+
+  none
+}
+
+fn PlainQueue.finger_position(self, finger: u16) -> Point? {
+  if not @release_bytes.has(:finger(finger)) { return none }
+  for (action, outcome) in reverse @history {
+    if action is :touch_down(id, at) and id == finger and outcome == :queued { return at }
+    if action is :touch_move(id, at) and id == finger { return at }
+  }
+
+  panic("a finger that's down was pressed")
+}
+
+fn PlainQueue.offer(edit self, event: Event) -> Outcome {
   if control(event.action) is some(name) {
     is_down = @release_bytes.has(name)
     if is_down and event.action is :key_down(key) {
@@ -111,6 +138,7 @@ fn summary(refused: [Action]) -> Refusals {
 
 fn compare(words: Words, steps: [Step]) {
   var queue = Queue.new(8 * words), plain = PlainQueue { bytes: 8 * words }
+  inputs = Set.of(steps.filter_map(step => if step is :push(e) { control(e.action) } else { none }))
   for step in steps + [:drain(words)] {
     match step {
       :push(event) => expect queue.push(event) == plain.push(event)
@@ -125,8 +153,12 @@ fn compare(words: Words, steps: [Step]) {
 
     expect queue.is_empty() == plain.events.is_empty()
     expect queue.down().list() == plain.release_bytes.keys()
-    if step is :push(event) and control(event.action) is some(input) {
+    expect queue.pointer_position() == plain.pointer_position()
+    for input in inputs {
       expect queue.is_down(input) == plain.release_bytes.has(input)
+      if input is :finger(id) {
+        expect queue.finger_position(id) == plain.finger_position(id)
+      }
     }
   }
 }
