@@ -216,7 +216,8 @@ inline fn Queue.press(edit self, control: Control, event: Packed) -> Outcome {
   :queued
 }
 
-inline fn Queue.release(edit self, control: Control, event: Packed) -> Outcome {
+// If this were inline, `push` would be too big to be inlined in turn, which costs 3 ns an event.
+fn Queue.release(edit self, control: Control, event: Packed) -> Outcome {
   proved require event.is_valid()
 
   if not @held.remove(control) { return :not_down }
