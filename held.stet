@@ -1,7 +1,7 @@
 // The keys, buttons and fingers that are down.
 
 import ./events { Button, Finger, Input, Key, Point }
-import ./touches { Touches }
+import ./touches { Touches, find_pressed }
 
 // An `Input` as one number, which makes a long list of them ten times as fast to search.
 pub type Control { code: u32 }
@@ -87,7 +87,7 @@ pub fn Held.remove(edit self, control: Control) -> Bool {
   claim @reserved == old @reserved - if result { control.release_size() } else { 0 }
   claim every other: Control { @has(other) == (other != control and (old self).has(other)) }
 
-  at = @controls[..@size].find(control) else return false
+  at = find_pressed(@controls[..@size], control) else return false
   @size -= 1
   @controls.copy_items(at + 1, at, @size - at)
   @reserved -= control.release_size()

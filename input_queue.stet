@@ -149,6 +149,22 @@ pub fn Queue.drain(edit self, edit batch: Batch) {
   batch.refused = replace(edit @refused, Refusals {})
 }
 
+// Cancels every key, button and finger that's down, newest press first, and returns how many that
+// was. Call it when your window loses focus. It's the same as pushing those cancels one by one.
+pub fn Queue.cancel_all(edit self, time: u32, modifiers: u8 = 0) -> ignorable Size {
+  claim never allocates
+  claim never panics
+  claim terminates
+
+  count = @held.all().size
+  for newest in reverse 0..count {
+    control = @held.all()[newest]
+    _ = @release(control, pack(Event { time, action: @cancel_for(control.input()), modifiers }))
+  }
+
+  count
+}
+
 // Something is down from its admitted press until its release is pushed, whatever has been drained.
 pub fn Queue.is_down(self, input: Input) -> Bool {
   claim never allocates
@@ -179,6 +195,17 @@ pub fn Queue.finger_position(self, finger: Finger) -> Point? {
   claim never panics
 
   @held.position(finger)
+}
+
+fn Queue.cancel_for(self, input: Input) -> Action {
+  proved require @is_down(input)
+
+  match input {
+    :key(key) => :key_cancel(key)
+    :button(button) => :button_cancel(button, @pointer else panic("its press placed the pointer"))
+    :finger(finger) =>
+      :touch_cancel(finger, @held.position(finger) else panic("its press placed the finger"))
+  }
 }
 
 inline fn Queue.admit(edit self, event: Event) -> Outcome {

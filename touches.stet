@@ -36,8 +36,15 @@ pub inline fn Touches.move(edit self, finger: Finger, point: Point) -> Bool {
 }
 
 pub fn Touches.remove(edit self, finger: Finger) {
-  at = @fingers[..@size].find(finger) else panic("a finger that's down has a position")
+  at = find_pressed(@fingers[..@size], finger) else panic("a finger that's down has a position")
   @size -= 1
   @fingers.copy_items(at + 1, at, @size - at)
   @points.copy_items(at + 1, at, @size - at)
+}
+
+// Searches a list that's in the order of its presses. Cancelling all always removes the newest, so
+// that's tried first, or it would take quadratic time.
+pub inline fn find_pressed<T: Equal>(pressed: [T], item: T) -> Int? {
+  if pressed.size > 0 and pressed[pressed.size - 1] == item { return pressed.size - 1 }
+  pressed.find(item)
 }
