@@ -116,6 +116,21 @@ fn PlainQueue.add(edit self, event: Event) -> Outcome {
   outcome
 }
 
+fn PlainQueue.cancel_all(edit self, time: u32, modifiers: u8) -> Int {
+  down = @release_bytes.keys()
+  for input in reverse down {
+    action: Action = match input {
+      :key(id) => :key_cancel(id)
+      :button(id) => :button_cancel(id, @pointer_position() else panic("it was pressed"))
+      :finger(id) => :touch_cancel(id, @finger_position(id) else panic("it's down"))
+    }
+
+    _ = @push(Event { time, action, modifiers })
+  }
+
+  down.size
+}
+
 fn PlainQueue.drain(edit self, max_events: Size) -> (List<Event>, Refusals) {
   events = copy @events.first_items(max_events)
   @events.remove_range(0, events.size)
@@ -136,10 +151,11 @@ fn summary(refused: [Action]) -> Refusals {
   }
 }
 
-fn compare(words: Words, steps: [Step]) {
+// `focus_lost` has the numbers of the steps that everything is cancelled after.
+fn compare(words: Words, steps: [Step], focus_lost: [u8]) {
   var queue = Queue.new(8 * words), plain = PlainQueue { bytes: 8 * words }
   inputs = Set.of(steps.filter_map(step => if step is :push(e) { control(e.action) } else { none }))
-  for step in steps + [:drain(words)] {
+  for n, step in steps + [:drain(words)] {
     match step {
       :push(event) => expect queue.push(event) == plain.push(event)
       :drain(max_events) => {
@@ -149,6 +165,10 @@ fn compare(words: Words, steps: [Step]) {
         expect batch.events() == events
         expect batch.refused == refused
       }
+    }
+
+    if u8.of(n) is some(number) and focus_lost.has(number) {
+      expect queue.cancel_all(number, ~number) == plain.cancel_all(number, ~number)
     }
 
     expect queue.is_empty() == plain.events.is_empty()
@@ -164,9 +184,17 @@ fn compare(words: Words, steps: [Step]) {
 }
 
 test "the queue agrees with the plain one over a long session" (words: Words, seed: u32) {
-  compare(words, session(seed))
+  compare(words, session(seed), [])
+}
+
+test "the queue agrees with the plain one when focus is lost" (
+  words: Words,
+  seed: u32,
+  focus_lost: List<u8>,
+) {
+  compare(words, session(seed), focus_lost)
 }
 
 test "the queue agrees with the plain one on any events" (words: Words, events: List<Event>) {
-  compare(words, events.map(event => Step.push(event)))
+  compare(words, events.map(event => Step.push(event)), [])
 }

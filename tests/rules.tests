@@ -201,3 +201,23 @@ test "what's down is what the application would have down if it drained now" (
     expect queue.down().list() == down_after(run.delivered + peek(queue, words))
   }
 }
+
+test "losing focus at any moment cancels each thing once, and leaves nothing stuck" (
+  words: Words,
+  seed: u32,
+) {
+  var queue = Queue.new(8 * words), run = Run {}
+  for step in session(seed) {
+    match step {
+      :push(event) => run.push(edit queue, event)
+      :drain(max_events) => run.drain(edit queue, max_events)
+    }
+
+    var unfocused = copy queue
+    count = unfocused.cancel_all(1000)
+    (before, after) = (peek(queue, words), peek(unfocused, words))
+    expect count == down_after(run.delivered + before).size
+    expect after.size == before.size + count and after[..before.size] == before
+    expect down_after(run.delivered + after).is_empty()
+  }
+}

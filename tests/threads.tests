@@ -7,8 +7,9 @@ type Inbox { queue: Queue }
 
 fn Inbox.push(edit self, event: Event) -> Bool { not @queue.push(event).is_refused() }
 fn Inbox.drain(edit self, edit batch: Batch) { @queue.drain(edit batch) }
+fn Inbox.cancel_all(edit self) -> Int { @queue.cancel_all(100) }
 
-locked port Input = Inbox { push, drain }
+locked port Input = Inbox { push, drain, cancel_all }
 
 fn type_key(key: u16) {
   for time in 0..4 {
@@ -45,6 +46,26 @@ test "three keyboards push while the application drains" {
         own = (early + late).filter(e => e.action is :key_down(k) | :key_up(k) and k == key)
         expect own.size % 2 == 0
         for i, event in own { expect (event.action is :key_down(_)) == (i % 2 == 0) }
+      }
+    }
+  })
+}
+
+test "each press is cancelled once, though focus is lost while keyboards push" {
+  simulate(only: [], () => {
+    with Input = Inbox { queue: Queue.new(48) } {
+      counts = cores.map([u16(0), 1, 2, 3, 4], worker => {
+        if worker < 2 { return Input.cancel_all() }
+        expect Input.push(Event { time: 0, action: :key_down(worker) })
+        0
+      })
+
+      expect counts.sum() + Input.cancel_all() == 3
+      (events, refused) = take_events(2)
+      expect refused == 0
+      for key in [u16(2), 3, 4] {
+        own = events.filter(e => e.action is :key_down(k) | :key_cancel(k) and k == key)
+        expect own.map(e => e.action) == [:key_down(key), :key_cancel(key)]
       }
     }
   })
