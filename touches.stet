@@ -17,7 +17,7 @@ pub fn Touches.new(capacity: Size) -> Touches {
 pub spec fn Touches.capacity(self) -> Int { @fingers.size }
 
 pub fn Touches.position(self, finger: Finger) -> Point? {
-  @points[try @fingers[..@size].find(finger)]
+  @points[try find_pressed(@fingers[..@size], finger)]
 }
 
 pub fn Touches.add(edit self, finger: Finger, point: Point) {
@@ -42,7 +42,7 @@ pub fn Touches.remove(edit self, finger: Finger) {
   @points.copy_items(at + 1, at, @size - at)
 }
 
-// Searches a list that's in the order of its presses. Cancelling all always removes the newest, so
+// Searches a list that's in the order of its presses. Cancelling all always wants the newest, so
 // that's tried first, or it would take quadratic time.
 pub inline fn find_pressed<T: Equal>(pressed: [T], item: T) -> Int? {
   if pressed.size > 0 and pressed[pressed.size - 1] == item { return pressed.size - 1 }
