@@ -59,6 +59,9 @@ pub inline fn Backlog.add(edit self, event: Packed, keep_free: Int) -> Added {
     old @ring.events + if result is :no_room { [] } else { [event.unpack()] },
   )
   claim if result is :queued { @ring.events.last() == event.unpack() }
+  claim if (old self).fits(event, keep_free) and not event.is_motion() {
+    @ring.events == old @ring.events + [event.unpack()]
+  }
 
   spec before = @ring.events
   if not @is_merging {

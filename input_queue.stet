@@ -53,6 +53,8 @@ pub type Queue {
   claim @backlog.ring.used + @held.reserved <= @backlog.ring.capacity()
   claim @held.capacity() == @backlog.ring.capacity()
   claim @backlog.is_merged()
+  // A button that's down has a place to be cancelled at.
+  claim @pointer is not none or every button: Button { not @held.has(Control.button(button)) }
 
 // Allocates all the memory that the queue will ever use.
 pub fn Queue.new(bytes: Capacity) -> Queue {
@@ -158,6 +160,8 @@ pub fn Queue.cancel_all(edit self, time: u32, modifiers: u8 = 0) -> ignorable Si
 
   count = @held.all().size
   for newest in reverse 0..count {
+    invariant @held.all().size == newest
+
     control = @held.all()[newest]
     _ = @release(control, pack(Event { time, action: @cancel_for(control.input()), modifiers }))
   }
@@ -235,6 +239,8 @@ inline fn Queue.admit(edit self, event: Event) -> Outcome {
 
 inline fn Queue.press(edit self, control: Control, event: Packed) -> Outcome {
   proved require event.is_valid() and not event.is_motion()
+  proved require event.size() == control.release_size()
+  proved require @pointer is not none or control.input() is not :button(_)
 
   if @held.has(control) { return :already_down }
   keep_free = @held.reserved + control.release_size()
@@ -245,7 +251,10 @@ inline fn Queue.press(edit self, control: Control, event: Packed) -> Outcome {
 
 // If this were inline, `push` would be too big to be inlined in turn, which costs 3 ns an event.
 fn Queue.release(edit self, control: Control, event: Packed) -> Outcome {
-  proved require event.is_valid()
+  proved require event.is_valid() and not event.is_motion()
+  proved require event.size() == control.release_size()
+  claim result == if (old @held).has(control) { :queued } else { :not_down }
+  claim @waiting() == (old self).waiting() + if result is :queued { [event.unpack()] } else { [] }
 
   if not @held.remove(control) { return :not_down }
   @append(event)
