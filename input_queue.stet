@@ -13,8 +13,8 @@ import ./merging { stands_for_itself }
 import ./packing { Packed, pack }
 import ./refusals
 import ./terms {
-  is_click, is_counted, is_thinned, needed_by, pressed_by, released_by, stands_for, words_for,
-  words_in,
+  finger_in, is_click, is_counted, is_thinned, needed_by, pointer_in, pressed_by, released_by,
+  stands_for, words_for, words_in,
 }
 
 pub type Event = events.Event
@@ -62,6 +62,7 @@ pub fn Queue.new(bytes: Capacity) -> Queue {
   claim result.held.reserved == 0
     and result.free_words() * 8 == bytes
     and result.refused == Refusals {}
+  claim result.pointer_position() is none
 
   words = bytes / word_bytes
 
@@ -98,6 +99,28 @@ pub fn Queue.push(edit self, event: Event) -> ignorable Outcome {
       not @is_down(input) and is_admitted == before.is_down(input)
     } else {
       @is_down(input) == (before.is_down(input) or (is_admitted and pressed_by(event) == input))
+    }
+  }
+
+  // What's down stays in the order of its presses.
+  claim @held.all()
+    == if is_admitted and pressed_by(taken) is some(input) {
+      before.held.all() + [Control.of(input)]
+    } else if released_by(event) is some(input) {
+      before.held.all().filter(other => other != Control.of(input))
+    } else {
+      before.held.all()
+    }
+
+  // Positions follow even what's refused, apart from a finger's press.
+  claim @pointer_position() == (pointer_in(event) else before.pointer_position())
+  claim every finger: Finger {
+    if not @is_down(:finger(finger)) {
+      @finger_position(finger) is none
+    } else if result is not :already_down and finger_in(event, finger) is some(at) {
+      @finger_position(finger) == at
+    } else {
+      @finger_position(finger) == before.finger_position(finger)
     }
   }
 
@@ -142,6 +165,7 @@ pub fn Queue.drain(edit self, edit batch: Batch) {
   claim never panics
   claim terminates
   claim identical(@held, old @held) and @backlog.ring.capacity() == (old @backlog).ring.capacity()
+  claim @pointer == old @pointer
   claim batch.events() + @waiting() == (old self).waiting()
   claim batch.events().size == min(batch.slots.size, (old self).waiting().size)
   claim batch.slots.size == old batch.slots.size
@@ -158,9 +182,34 @@ pub fn Queue.cancel_all(edit self, time: u32, modifiers: u8 = 0) -> ignorable Si
   claim never panics
   claim terminates
 
+  spec before = old self
+  spec down = before.down().remaining()
+  spec start = before.waiting().size
+
+  // After all that was waiting, there's one cancel for each thing that was down, and nothing else.
+  claim result == down.size and @waiting().size == start + result
+  claim @waiting()[..start] == before.waiting()
+  claim every i in 0..result {
+    before.is_cancel(@waiting()[start + i], down[result - 1 - i], time, modifiers)
+  }
+
+  claim @held.all().is_empty() and every input: Input { not @is_down(input) }
+  claim @pointer == before.pointer and @refused == before.refused
+  claim @backlog.ring.capacity() == before.backlog.ring.capacity()
+
   count = @held.all().size
   for newest in reverse 0..count {
-    invariant @held.all().size == newest
+    invariant @held.all() == before.held.all()[..newest]
+    invariant @pointer == before.pointer and @refused == before.refused
+    invariant @backlog.ring.capacity() == before.backlog.ring.capacity()
+    invariant every finger: Finger {
+      @held.position(finger) is none or @held.position(finger) == before.held.position(finger)
+    }
+
+    invariant @waiting().size == start + count - newest and @waiting()[..start] == before.waiting()
+    invariant every i in 0..count - newest {
+      before.is_cancel(@waiting()[start + i], down[count - 1 - i], time, modifiers)
+    }
 
     control = @held.all()[newest]
     _ = @release(control, pack(Event { time, action: @cancel_for(control.input()), modifiers }))
@@ -181,6 +230,13 @@ pub fn Queue.is_down(self, input: Input) -> Bool {
 pub fn Queue.down(self) -> Inputs {
   claim never allocates
   claim never panics
+
+  // It lists each thing that's down, once.
+  spec inputs = result.remaining()
+  claim every input: Input { inputs.has(input) == @is_down(input) }
+  claim every j in 0..inputs.size {
+    every i in 0..j { inputs[i] != inputs[j] }
+  }
 
   Inputs { controls: @held.all() }
 }
@@ -277,6 +333,7 @@ pub Inputs is Iterator {
   fn next(edit self) -> Input? {
     claim never allocates
     claim never panics
+    claim (old self).remaining() == if result is some(input) { [input] + @remaining() } else { [] }
 
     control = try @controls.first()
     @controls = @controls[1..]
@@ -313,6 +370,24 @@ internal spec fn Queue.reading_of(self, event: Event) -> Event {
 
   event
 }
+
+// Whether the event cancels the input, at the position that the queue has for it.
+internal spec fn Queue.is_cancel(
+  self,
+  event: Event,
+  input: Input,
+  time: u32,
+  modifiers: u8,
+) -> Bool {
+  event.time == time and event.modifiers == modifiers and match event.action {
+    :key_cancel(key) => input == :key(key)
+    :button_cancel(button, at) => input == :button(button) and @pointer_position() == at
+    :touch_cancel(finger, at) => input == :finger(finger) and @finger_position(finger) == at
+    else => false
+  }
+}
+
+pub spec fn Inputs.remaining(self) -> [Input] { @controls.map(control => control.input()) }
 
 spec fn Queue.free_words(self) -> Int {
   @backlog.ring.capacity() - words_in(@waiting()) - @held.reserved

@@ -48,6 +48,19 @@ pub spec fn needed_by(event: Event) -> Input? {
   }
 }
 
+// Where the event says that the pointer is.
+pub spec fn pointer_in(event: Event) -> Point? {
+  match event.action {
+    :move(at) | :button_down(_, at) | :button_up(_, at) | :button_cancel(_, at) => at
+    else => none
+  }
+}
+
+// Where the event presses this finger, or moves it to.
+pub spec fn finger_in(event: Event, finger: Finger) -> Point? {
+  if event.action is :touch_down(id, at) | :touch_move(id, at) and id == finger { at } else { none }
+}
+
 pub spec type Mover = pointer | wheel | finger(Finger)
 
 // What's moving, if the event is a movement or a scroll.
