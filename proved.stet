@@ -1,18 +1,19 @@
-// The promises of SPEC.md, for any pushes and drains in any order. This file is only here for its
-// proofs, and the package's users can't import it.
+// The promises of SPEC.md, for any pushes, drains and losses of focus in any order. This file is
+// only here for its proofs, and the package's users can't import it.
 
-import ./events { Event, Input }
+import ./events { Event, Finger, Input, Point }
 import ./input_queue { Batch, Capacity, Queue }
 import ./merging { same_clicks_and_totals, stands_for_between, stands_for_in_turn }
 import ./terms {
-  Target, clicks_in, is_click, keeps_order, needed_by, pressed_by, released_by, scrolled,
-  stands_for,
+  Target, clicks_in, finger_in, is_click, keeps_order, needed_by, pointer_in, pressed_by,
+  released_by, scrolled, stands_for,
 }
 
 // A real queue, with a record of all that has gone in and come out.
 pub type Session {
   queue: Queue,
   pushed: ProofOnly<List<Event>> = proof_only([]),
+  tracked: ProofOnly<List<Event>> = proof_only([]),  // What was pushed, less refused presses.
   admitted: ProofOnly<List<Event>> = proof_only([]),
   delivered: ProofOnly<List<Event>> = proof_only([]),
 }
@@ -23,6 +24,12 @@ pub type Session {
   }
   claim every input: Input {
     if @queue.is_down(input) { leaves_down(@pushed, input) }
+  }
+  claim @queue.pointer_position() == last_pointer(@pushed)
+  claim every finger: Finger {
+    if @queue.is_down(:finger(finger)) {
+      @queue.finger_position(finger) == last_touch(@tracked, finger)
+    }
   }
 
 pub fn Session.new(bytes: Capacity) -> Session { Session { queue: Queue.new(bytes) } }
@@ -44,7 +51,42 @@ pub fn Session.push(edit self, event: Event) {
   prove clicks_in(@admitted + added)
     == clicks_in(@admitted) + if is_click(taken) { added } else { [] }
   @pushed = proof_only(@pushed + [event])
+  spec is_refused_press = outcome.is_refused() and pressed_by(event) is not none
+  @tracked = proof_only(if is_refused_press { @tracked } else { @tracked + [event] })
   @admitted = proof_only(@admitted + added)
+}
+
+pub fn Session.lose_focus(edit self, time: u32, modifiers: u8) {
+  // The application will be left with nothing down.
+  claim every input: Input {
+    not leaves_down(clicks_in(@delivered + @queue.waiting()), input)
+  }
+
+  // Each cancel is where the pointer or its finger last was, whatever was merged or refused.
+  claim every event in @queue.waiting()[(old @queue).waiting().size..] {
+    match event.action {
+      :key_cancel(_) => true
+      :button_cancel(_, at) => last_pointer(@pushed) == at
+      :touch_cancel(finger, at) => last_touch(@tracked, finger) == at
+      else => false
+    }
+  }
+
+  spec before = @queue.waiting()
+  spec down = @queue.down().remaining()
+  @queue.cancel_all(time, modifiers)
+  spec cancels = @queue.waiting()[before.size..]
+  prove every i in 0..cancels.size { released_by(cancels[i]) == down[down.size - 1 - i] }
+  prove @queue.waiting() == before + cancels
+  prove clicks_in(cancels) == cancels
+  prove clicks_in(@admitted + cancels) == clicks_in(@admitted) + cancels
+  proof {
+    all_released(clicks_in(@admitted), cancels, down)
+    stands_for_between([], @delivered + before, @admitted, cancels)
+    same_clicks_and_totals(@delivered + @queue.waiting(), @admitted + cancels)
+  }
+
+  @admitted = proof_only(@admitted + cancels)
 }
 
 pub fn Session.drain(edit self, edit batch: Batch) {
@@ -59,6 +101,11 @@ pub fn Session.catch_up(edit self, edit batch: Batch) {
   // Whatever the user has let go of, the application has seen released.
   claim every input: Input {
     if not leaves_down(@pushed, input) { not leaves_down(clicks_in(@delivered), input) }
+  }
+
+  // It has down just what the queue said was down.
+  claim every input: Input {
+    (old @queue).is_down(input) == leaves_down(clicks_in(@delivered), input)
   }
 
   // It has had each click that was admitted, unchanged, once and in order, and they pair up.
@@ -94,4 +141,34 @@ spec fn is_paired(clicks: [Event]) -> Bool {
   if pressed_by(last) is some(input) and leaves_down(earlier, input) { return false }
   if needed_by(last) is some(input) and not leaves_down(earlier, input) { return false }
   is_paired(earlier)
+}
+
+spec fn last_pointer(events: [Event]) -> Point? {
+  last = events.last() else return none
+  pointer_in(last) else last_pointer(events[..events.size - 1])
+}
+
+spec fn last_touch(events: [Event], finger: Finger) -> Point? {
+  last = events.last() else return none
+  finger_in(last, finger) else last_touch(events[..events.size - 1], finger)
+}
+
+// The releases are of some different things that are down, from the last of those to the first.
+proof fn all_released(clicks: [Event], releases: [Event], down: [Input]) {
+  require is_paired(clicks), releases.size == down.size
+  require every input in down { leaves_down(clicks, input) }
+  require every j in 0..down.size {
+    every i in 0..j { down[i] != down[j] }
+  }
+
+  require every i in 0..down.size { released_by(releases[i]) == down[down.size - 1 - i] }
+  claim is_paired(clicks + releases)
+  claim every input: Input {
+    leaves_down(clicks + releases, input) == (leaves_down(clicks, input) and not down.has(input))
+  }
+
+  if down.size > 0 {
+    prove released_by(releases[releases.size - 1]) == down[0]
+    all_released(clicks, releases[..releases.size - 1], down[1..])
+  }
 }
