@@ -95,7 +95,7 @@ pub fn Held.add(edit self, control: Control, point: Point) {
       == if control == Control.finger(finger) { point } else { (old self).position(finger) }
   }
 
-  prove 2 * @touches.size <= @reserved
+  prove 2 * @touches.size <= @reserved  // So there's room for another finger.
   @controls[@size] = control
   @size += 1
   @reserved += control.release_size()
@@ -133,8 +133,4 @@ proof fn only_one_goes(controls: [Control], at: Int) {
   spec rest = controls.without(at)
   claim rest == controls.filter(other => other != gone)
   claim every other: Control { rest.has(other) == (other != gone and controls.has(other)) }
-
-  prove controls == controls[..at] + [gone] + controls[at + 1..]
-  prove controls[..at].filter(other => other != gone) == controls[..at]
-  prove controls[at + 1..].filter(other => other != gone) == controls[at + 1..]
 }
