@@ -35,6 +35,8 @@ None.
 - Movements merge whatever their modifiers are, and keep the newest one's.
 - There's one keyboard and one pointer. A key's repeats aren't merged, since each types a character.
 - If a key's press was refused and the key then repeats as `key_down`, that's a new press.
+- The limit on memory leaves out the `Queue` value itself, whose size is fixed. That alone is more
+  than three times the smallest ring.
 
 The owner has settled these:
 - A refused click doesn't keep movements apart, since the application never sees it.

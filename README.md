@@ -55,8 +55,64 @@ those bits are up to you. events.stet has the types.
 A cancel says that a press was abandoned, so don't click or drop anything for it. It's a release
 under every rule here, and it's delivered as a cancel, never as an `up`.
 
-A ring's size is a multiple of 8, and at least 32. A queue takes twice that in all: the ring, half
-as much to track what's down, and half as much to find the motion that can be merged.
+A ring's size is a multiple of 8, and at least 32. A queue allocates about 2.6 times that, and
+never more than three times: the ring, 1⅛ as much to track what's down and where, and half as much
+to find the motion that can be merged. For a ring of 4 KB, that's 10,758 bytes.
+
+## Losing focus
+
+Most platforms stop reporting releases when a window loses focus, so call `cancel_all` then. This is
+demo/focus/main.stet:
+
+```stet
+import local/input_queue { Batch, Event, Point, Queue }
+
+fn main() {
+  var queue = Queue.new(4096), batch = Batch.new(64)
+
+  // The user holds Alt, and drags.
+  queue.push(Event { time: 1, action: :key_down(56) })
+  queue.push(Event { time: 2, action: :button_down(1, Point { x: 10, y: 10 }) })
+  queue.push(Event { time: 3, action: :move(Point { x: 50, y: 60 }) })
+  for input in queue.down() { Console.print("{input} is down") }
+
+  // The window loses focus, so the platform will never report those releases.
+  queue.cancel_all(time: 4, modifiers: 0)
+
+  queue.drain(edit batch)
+  for event in batch.events() { Console.print("{event.time} {event.action}") }
+}
+```
+
+```text
+key(56) is down
+button(1) is down
+1 key_down(56)
+2 button_down(1, Point { x: 10, y: 10 })
+3 move(Point { x: 50, y: 60 })
+4 button_cancel(1, Point { x: 50, y: 60 })
+4 key_cancel(56)
+```
+
+It cancels every key, button and finger that's down, and returns how many that was. The newest press
+goes first, so a Shift held before a drag outlasts the drag. A repeat or a refused press doesn't
+change that order. Each cancel has your time and modifiers, and the position of the pointer or its
+finger, as given below.
+
+It's the same as pushing those cancels one by one. So waiting events are delivered first, a late
+release, repeat or finger's movement is `not_down`, and with nothing down it changes nothing.
+
+## Asking what's down, and where
+
+| Call | Answer |
+|-|-|
+| `is_down(input)` | Whether `:key(key)`, `:button(button)` or `:finger(finger)` is down. It is from its admitted press until its release is pushed. |
+| `down()` | An iterator over each `Input` that's down, oldest press first. A `for` over it doesn't allocate, and `down().list()` does. |
+| `pointer_position()` | That of the newest `move` or button event, even a refused one, or none before the first. Touches and scrolls don't change it. |
+| `finger_position(finger)` | That of its admitted press, or of its newest movement since, even one refused for room. It's none if the finger isn't down. |
+
+**The answers follow what has been pushed, so they can be ahead of the events delivered so far.** A
+drain never changes them. If a summary shows refused movements, they say where things really are.
 
 ## Merging
 
@@ -90,8 +146,8 @@ since the last drain, and adds up those scrolls in `scroll_x` and `scroll_y`. Th
 refused scrolls, whatever their position or modifiers. They're for accounting, so don't apply them
 as a scroll.
 
-The queue can only deliver a release that you push. If your platform stops reporting them when a
-window loses focus, push them yourself.
+The queue can only deliver a release that you push. If your platform stops reporting them, call
+`cancel_all`.
 
 ## Threads and speed
 
@@ -105,15 +161,25 @@ and whoever moves, and its longest push grows in step with the ring. That's usua
 that goes over the whole ring to merge it. With a resting finger and a ring full of scrolls that
 stay apart, it took 0.003 ms at 4 KB, 0.05 ms at 64 KB and 1 ms at 1 MB.
 
+Cancelling and asking take time at most in step with the number of things down. Cancelling every key,
+button and finger that has an id, which is 131,328 of them, took 2 ms.
+
 ## What's proved
 
-These hold for a ring of any size, and any pushes and drains in any order. A "click" here is any
-press, repeat or release. The claims are on `push` and `drain` in input_queue.stet, and on a whole
-session in proved.stet. terms.stet defines their terms.
+These hold for a ring of any size, and any pushes, drains and calls of `cancel_all` in any order. A
+"click" here is any press, repeat or release. The claims are on the queue's methods in
+input_queue.stet, and on a whole session in proved.stet. terms.stet defines their terms.
 
 - **Nothing sticks.** The release of an admitted press is never refused. Once you've drained the
   queue, you've been given a release for each press that you were given, if one was pushed after it.
   You never get a release or a repeat without its press, or two presses with no release between.
+- **Losing focus leaves nothing stuck.** However full the queue is, `cancel_all` keeps what's waiting
+  and adds exactly one cancel for each thing that was down, newest press first, with your time and
+  modifiers. Nothing is down afterward, and nothing has been refused.
+- **What's down is what you'd have down** if you drained the queue now. `down()` lists each such
+  thing once, oldest press first.
+- **Positions are as the table under "Asking" says,** whatever was merged, refused or drained, and
+  `cancel_all` puts its cancels at them.
 - **Clicks land where they happened.** Each admitted click is delivered once, in order and
   unchanged, except that a key's second press becomes a repeat. Between any two clicks, you get the
   newest admitted movement of the pointer and of each finger, and the newest scroll's position.
@@ -130,8 +196,9 @@ session in proved.stet. terms.stet defines their terms.
 - **A drain** hands over the oldest events, until the batch is full or the queue is empty.
 - **`push` and `drain` always end, and never allocate.** `drain` never panics, and `push` only would
   if a count overflowed, after 2^63 refusals with no drain.
+- **Cancelling and asking always end, and never allocate or panic.**
 
-`stet add` still reports some guards and a call of `panic`, since it doesn't use the claims. They
+`stet add` still reports some guards and calls of `panic`, since it doesn't use the claims. They
 rule out all but those counts, and their sum in `Refusals.total`.
 
 ## What's only tested
@@ -143,6 +210,7 @@ choice between `queued` and `merged` for motion. The tests check these on genera
 directly and against a plain version of the queue. Sharing a queue behind a lock is only tested too.
 
 So is the time that merging takes. test/linear_time.sh counts the work of 204 stalls, each at two
-lengths, and checks that it grows in step with them.
+lengths, and checks that it grows in step with them. test/limits.sh does the same for cancelling and
+asking, and measures what a queue allocates.
 
 The sizes that you give `Queue.new` and `Batch.new` are checked at run time, and a bad one panics.
