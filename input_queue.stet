@@ -231,8 +231,9 @@ pub fn Queue.down(self) -> Inputs {
   claim never allocates
   claim never panics
 
-  // It lists each thing that's down, once.
+  // It lists each thing that's down, once, in the order that `push` keeps.
   spec inputs = result.remaining()
+  claim inputs == @held.all().map(control => control.input())
   claim every input: Input { inputs.has(input) == @is_down(input) }
   claim every j in 0..inputs.size {
     every i in 0..j { inputs[i] != inputs[j] }
