@@ -1,20 +1,23 @@
 # Notes
 
 ## Open questions
-None.
+- Should `discard_stale` throw away a waiting press whose key, button or finger is still down? The
+  ticket only names those that wait whole. It's kept, so a player who holds W as the level appears
+  can walk, and `is_down` stays true until the release. But a held trigger fires once. To be rid of
+  those presses too, call `cancel_all` first.
 
 ## Rules that must always hold
 1. No key, button or finger sticks: once I let go, a press that was delivered gets its release,
    however full the queue is.
 2. My clicks land where I made them: no movement or scroll is merged across a press or a release.
 3. My scrolls land where I made them: between any two clicks, the delivered amounts add up exactly
-   to the admitted ones, for each position and each state of the modifiers.
+   to the admitted ones that I didn't discard, for each position and each state of the modifiers.
 4. Events arrive in the order they happened, and none arrives twice.
-5. Nothing vanishes silently: each event is delivered, merged into a later one, or counted in the
-   summary of refusals.
+5. Nothing vanishes silently: each event is delivered, merged into a later one, or counted once in
+   the next drain's summary, as refused or as discarded.
 6. Waving the mouse doesn't cost me a keystroke: nothing is refused for room that merging would free.
    "Merging" means merging as README.md describes it.
-7. Pushing, draining, cancelling and asking never allocate.
+7. Pushing, draining, cancelling, discarding and asking never allocate.
 8. However I move or scroll during a stall, merging never takes quadratic time. For a given number
    of fingers, a stall's time grows in step with its events, and its longest push with the ring.
 9. Losing focus leaves nothing stuck: however full the queue is, cancelling all queues exactly one
@@ -26,6 +29,9 @@ None.
 12. Cancelling and asking never panic, and take time at most in step with the number of things down.
     Only the ring limits that number.
 13. A queue allocates at most three times its ring.
+14. A click, tap or keystroke that's waiting whole, from its press to its release, never reaches my
+    application after I discard.
+15. For a given number of things down at once, discarding takes time at most in step with the ring.
 
 ## Other rules
 - A summary goes to the next drain, even if events from before those refusals are still queued.
@@ -35,6 +41,10 @@ None.
 - Movements merge whatever their modifiers are, and keep the newest one's.
 - There's one keyboard and one pointer. A key's repeats aren't merged, since each types a character.
 - If a key's press was refused and the key then repeats as `key_down`, that's a new press.
+- Rule 1 outranks discarding: the waiting release of a delivered press stays, and an `up` isn't
+  turned into a cancel.
+- Reservations alone can start merging in an empty queue. Discarding then changes nothing, so
+  merging goes on, though a drain would end it.
 - The limit on memory leaves out the `Queue` value itself, whose size is fixed. That alone is more
   than three times the smallest ring.
 
