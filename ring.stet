@@ -77,6 +77,26 @@ pub inline fn Ring.get(self, place: Place) -> Packed {
   @circle.read(place.offset)
 }
 
+// Removes an event, and closes the gap.
+pub fn Ring.remove(edit self, place: Place) {
+  proved require @has_place(place)
+  claim @events == (old @events).without(place.index) and @capacity() == (old self).capacity()
+
+  size = @get(place).size()
+  spec earlier = @events[..place.index]
+  spec later = @events[place.index + 1..]
+  spec before = @circle
+  proof has_both(@circle, 0, earlier, @events[place.index..])
+  close_gap(edit @circle, place.offset, size, @used, proof_only(later))
+  proof {
+    all_move(@circle, before, 0, place.offset, 0, 0, earlier)
+    has_both(@circle, 0, earlier, later)
+  }
+
+  @used -= size
+  @events = proof_only(earlier + later)
+}
+
 // Removes an event, closes the gap, and puts one of the same size at the end.
 pub inline fn Ring.replace_at_end(edit self, place: Place, event: Packed) {
   proved require @has_place(place)

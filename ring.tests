@@ -2,7 +2,7 @@ import ./events { Event }
 import ./packing { pack }
 
 type Capacity = Int where 3 <= it <= 12
-type Step = push(Event) | pop
+type Step = push(Event) | pop | remove(u8)
 
 test "a ring behaves like a list" (capacity: Capacity, steps: List<Step>) {
   var ring = Ring.new(capacity), model = List<Event>()
@@ -13,6 +13,12 @@ test "a ring behaves like a list" (capacity: Capacity, steps: List<Step>) {
         model.push(event)
       }
       :pop => if not model.is_empty() { expect ring.pop().unpack() == model.remove(0) }
+      :remove(n) => if not model.is_empty() {
+        index = Int(n) % model.size
+        offset = model[..index].sum(event => pack(event).size())
+        ring.remove(Place { offset, index: proof_only(index) })
+        _ = model.remove(index)
+      }
     }
 
     expect ring.used == model.sum(event => pack(event).size())
