@@ -12,6 +12,7 @@ import ./merging { merge_in_run, stands_for_between, stands_for_in_turn, stands_
 import ./packing { Packed, max_words }
 import ./ring { Place, Ring }
 import ./run { Run }
+import ./stale
 import ./terms { is_thinned, mover, stands_for, words_in }
 import ./thinning { has_twin, is_tidy, tidy_after_drain, tidy_after_merge, tidy_after_push }
 
@@ -113,6 +114,17 @@ pub fn Backlog.drain(edit self, edit out: [Event]) -> Size {
   // This is needed even if nothing was moved, since reservations alone can leave an event no room.
   if @is_empty() { @is_merging = false }
   size
+}
+
+// Returns how many events it threw away.
+pub fn Backlog.discard_stale(edit self) -> Size {
+  // An empty ring may be merging, and that mustn't change either.
+  if @is_empty() { return 0 }
+
+  @run.clear()
+  count = stale.discard(edit @ring)
+  if @is_empty() { @is_merging = false }
+  count
 }
 
 // Takes each event from the front and adds it at the back, where it fits in the room that it left.

@@ -159,7 +159,7 @@ pub fn Queue.push(edit self, event: Event) -> ignorable Outcome {
 }
 
 // Replaces the batch's contents with as many of the oldest events as it can hold, and with the
-// summary of all that was refused since the last drain.
+// summary of all that was refused or discarded since the last drain.
 pub fn Queue.drain(edit self, edit batch: Batch) {
   claim never allocates
   claim never panics
@@ -215,6 +215,14 @@ pub fn Queue.cancel_all(edit self, time: u32, modifiers: u8 = 0) -> ignorable Si
     _ = @release(control, pack(Event { time, action: @cancel_for(control.input()), modifiers }))
   }
 
+  count
+}
+
+// Throws away the input that's waiting, as after a loading screen, and returns how many events that
+// was. It only keeps the release of a delivered press, and the press of something still down.
+pub fn Queue.discard_stale(edit self) -> ignorable Size {
+  count = @backlog.discard_stale()
+  refusals.record_discarded(edit @refused, count)
   count
 }
 

@@ -4,7 +4,7 @@
 //     position  x and y, in all but a key's events
 //     amount    x and y, only in a scroll
 
-import ./events { Amount, Event, Point }
+import ./events { Amount, Event, Input, Point }
 import ./terms { is_merge, mover, words_for }
 
 pub const max_words = 3
@@ -98,6 +98,28 @@ pub inline fn Packed.is_scroll(self) -> Bool {
   claim result == (mover(@unpack()) is some(:wheel))
 
   @kind() is :scroll
+}
+
+pub inline fn Packed.pressed(self) -> Input? {
+  proved require @is_valid()
+
+  match @unpack().action {
+    :key_down(key) => :key(key)
+    :button_down(button, _) => :button(button)
+    :touch_down(finger, _) => :finger(finger)
+    else => none
+  }
+}
+
+pub inline fn Packed.released(self) -> Input? {
+  proved require @is_valid()
+
+  match @unpack().action {
+    :key_up(key) | :key_cancel(key) => :key(key)
+    :button_up(button, _) | :button_cancel(button, _) => :button(button)
+    :touch_up(finger, _) | :touch_cancel(finger, _) => :finger(finger)
+    else => none
+  }
 }
 
 // Whether both have the same kind and the same id, as two movements of one finger do.

@@ -1,6 +1,6 @@
 import ./events { Action }
 
-// Counts the events that a queue has refused.
+// Counts the events that a queue has refused, and those that it was told to throw away.
 pub data Refusals {
   presses: Int = 0,  // Of keys, buttons and fingers.
   repeats: Int = 0,
@@ -12,6 +12,9 @@ pub data Refusals {
   // mix all positions and modifiers, so they're for accounting, and not to be applied as a scroll.
   scroll_x: i128 = 0,
   scroll_y: i128 = 0,
+
+  // The events that `discard_stale` threw away. They aren't refusals, so only this counts them.
+  discarded: Int = 0,
 }
 
 // The number of events that were refused.
@@ -39,4 +42,9 @@ pub fn record(edit refusals: Refusals, action: Action) {
       refusals.scroll_y += amount.y
     }
   }
+}
+
+pub fn record_discarded(edit refusals: Refusals, count: Size) {
+  refusals.discarded = refusals.discarded.checked_add(count)
+    else panic("fewer than 2^63 events are discarded between two drains")
 }

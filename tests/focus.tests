@@ -1,27 +1,9 @@
 // A window loses focus, or its application asks what's down.
 
-import input_queue { Action, Amount, Batch, Event, Outcome, Point, Queue, Refusals }
+import input_queue { Action, Amount, Point, Refusals }
+import ./windows { Window, at }
 
-fn at(x: i32, y: i32) -> Point { Point { x, y } }
 fn scroll(point: Point) -> Action { :scroll(point, Amount { x: 0, y: 1 }) }
-
-// Its events have the times 1, 2, 3 and so on.
-type Window { queue: Queue, time: u32 = 0, batch: Batch }
-
-fn Window.new(bytes: Size) -> Window { Window { queue: Queue.new(bytes), batch: Batch.new(1) } }
-
-fn Window.send(edit self, actions: [Action], outcome: Outcome = :queued) {
-  for action in actions {
-    @time += 1
-    expect @queue.push(Event { time: @time, action }) == outcome
-  }
-}
-
-fn Window.drain(edit self, max_events: Size = 100) -> List<(u32, Action)> {
-  @batch = Batch.new(max_events)
-  @queue.drain(edit @batch)
-  @batch.events().map(event => (event.time, event.action))
-}
 
 test "Alt-Tab during a drag leaves nothing down" {
   var window = Window.new(4096)
