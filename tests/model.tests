@@ -9,6 +9,7 @@ type PlainQueue {
   release_bytes: Map<Input, Int> = Map(),  // For each control that's down, oldest press first.
   is_merging: Bool = false,
   refused: List<Action> = [],
+  discarded: Int = 0,
   history: List<(Action, Outcome)> = [],  // All that was ever pushed.
 }
 
@@ -131,14 +132,40 @@ fn PlainQueue.cancel_all(edit self, time: u32, modifiers: u8) -> Int {
   down.size
 }
 
+// Only a press or a release whose other half isn't waiting is worth keeping.
+fn PlainQueue.is_stale(self, at: Int) -> Bool {
+  action = @events[at].action
+  if is_press(action) {
+    @events[at + 1..].any(e => is_release(e.action) and control(e.action) == control(action))
+  } else if is_release(action) {
+    @events[..at].any(e => is_press(e.action) and control(e.action) == control(action))
+  } else {
+    true
+  }
+}
+
+fn PlainQueue.discard_stale(edit self) -> Int {
+  if @events.is_empty() { return 0 }
+  var kept = List<Event>()
+  for at, event in @events {
+    if not @is_stale(at) { kept.push(event) }
+  }
+
+  count = @events.size - kept.size
+  @events = kept
+  @discarded += count
+  if @events.is_empty() { @is_merging = false }
+  count
+}
+
 fn PlainQueue.drain(edit self, max_events: Size) -> (List<Event>, Refusals) {
   events = copy @events.first_items(max_events)
   @events.remove_range(0, events.size)
   if @events.is_empty() { @is_merging = false }
-  (events, summary(replace(edit @refused, [])))
+  (events, summary(replace(edit @refused, []), replace(edit @discarded, 0)))
 }
 
-fn summary(refused: [Action]) -> Refusals {
+fn summary(refused: [Action], discarded: Int) -> Refusals {
   amounts = refused.filter_map(a => if a is :scroll(_, amount) { some(amount) } else { none })
   Refusals {
     presses: refused.count(is_press),
@@ -148,11 +175,13 @@ fn summary(refused: [Action]) -> Refusals {
     scrolls: amounts.size,
     scroll_x: amounts.sum(amount => Int(amount.x)),
     scroll_y: amounts.sum(amount => Int(amount.y)),
+    discarded,
   }
 }
 
-// `focus_lost` has the numbers of the steps that everything is cancelled after.
-fn compare(words: Words, steps: [Step], focus_lost: [u8]) {
+// `focus_lost` has the numbers of the steps that everything is cancelled after, and `loaded` of
+// those that stale input is discarded after.
+fn compare(words: Words, steps: [Step], focus_lost: [u8], loaded: [u8] = []) {
   var queue = Queue.new(8 * words), plain = PlainQueue { bytes: 8 * words }
   inputs = Set.of(steps.filter_map(step => if step is :push(e) { control(e.action) } else { none }))
   for n, step in steps + [:drain(words)] {
@@ -169,6 +198,10 @@ fn compare(words: Words, steps: [Step], focus_lost: [u8]) {
 
     if u8.of(n) is some(number) and focus_lost.has(number) {
       expect queue.cancel_all(number, ~number) == plain.cancel_all(number, ~number)
+    }
+
+    if u8.of(n) is some(number) and loaded.has(number) {
+      expect queue.discard_stale() == plain.discard_stale()
     }
 
     expect queue.is_empty() == plain.events.is_empty()
@@ -193,6 +226,15 @@ test "the queue agrees with the plain one when focus is lost" (
   focus_lost: List<u8>,
 ) {
   compare(words, session(seed), focus_lost)
+}
+
+test "the queue agrees with the plain one when stale input is discarded" (
+  words: Words,
+  seed: u32,
+  focus_lost: List<u8>,
+  loaded: List<u8>,
+) {
+  compare(words, session(seed), focus_lost, loaded)
 }
 
 test "the queue agrees with the plain one on any events" (words: Words, events: List<Event>) {

@@ -221,3 +221,30 @@ test "losing focus at any moment cancels each thing once, and leaves nothing stu
     expect down_after(run.delivered + after).is_empty()
   }
 }
+
+test "discarding at any moment leaves no whole click, nothing stuck and nothing uncounted" (
+  words: Words,
+  seed: u32,
+) {
+  var queue = Queue.new(8 * words), run = Run {}
+  for step in session(seed) {
+    match step {
+      :push(event) => run.push(edit queue, event)
+      :drain(max_events) => run.drain(edit queue, max_events)
+    }
+
+    var loaded = copy queue, batch = Batch.new(words)
+    count = loaded.discard_stale()
+    loaded.drain(edit batch)
+    (before, after) = (peek(queue, words), batch.events())
+    expect count == before.size - after.size and batch.refused.discarded == count
+    expect loaded.down().list() == down_after(run.delivered + before)
+    expect loaded.down().list() == down_after(run.delivered + after)
+    for at, press in before {
+      if not is_press(press.action) { continue }
+      own = before[at..].filter(e => control(e.action) == control(press.action))
+      end = own.find_where(e => is_release(e.action)) else continue
+      expect not own[..end + 1].any(e => after.has(e))
+    }
+  }
+}
