@@ -13,8 +13,10 @@ import ./packing { Packed, max_words }
 import ./ring { Place, Ring }
 import ./run { Run }
 import ./stale
-import ./terms { is_thinned, mover, stands_for, words_in }
-import ./thinning { has_twin, is_tidy, tidy_after_drain, tidy_after_merge, tidy_after_push }
+import ./terms { is_thinned, mover, stands_for, without_stale, words_in }
+import ./thinning {
+  has_twin, is_tidy, tidy_after_drain, tidy_after_merge, tidy_after_push, tidy_without_motion,
+}
 
 pub type Backlog {
   pub readonly ring: Ring,
@@ -118,11 +120,18 @@ pub fn Backlog.drain(edit self, edit out: [Event]) -> Size {
 
 // Returns how many events it threw away.
 pub fn Backlog.discard_stale(edit self) -> Size {
+  proved require @is_merged()
+  claim @is_merged() and @ring.events == without_stale(old @ring.events)
+  claim result == old @ring.events.size - @ring.events.size
+  claim @ring.used <= old @ring.used and @ring.capacity() == (old @ring).capacity()
+  claim if (old self).is_empty() { identical(self, old self) }
+
   // An empty ring may be merging, and that mustn't change either.
   if @is_empty() { return 0 }
 
   @run.clear()
   count = stale.discard(edit @ring)
+  proof tidy_without_motion(@ring.events)
   if @is_empty() { @is_merging = false }
   count
 }

@@ -14,7 +14,7 @@ import ./packing { Packed, pack }
 import ./refusals
 import ./terms {
   finger_in, is_click, is_counted, is_thinned, needed_by, pointer_in, pressed_by, released_by,
-  stands_for, words_for, words_in,
+  stands_for, without_stale, words_for, words_in,
 }
 
 pub type Event = events.Event
@@ -221,6 +221,22 @@ pub fn Queue.cancel_all(edit self, time: u32, modifiers: u8 = 0) -> ignorable Si
 // Throws away the input that's waiting, as after a loading screen, and returns how many events that
 // was. It only keeps the release of a delivered press, and the press of something still down.
 pub fn Queue.discard_stale(edit self) -> ignorable Size {
+  claim never allocates
+  claim never panics except [refusals.record_discarded]  // Its count overflows after 2^63 events.
+  claim terminates
+
+  spec before = old self
+  claim @waiting() == without_stale(before.waiting())
+
+  // Each event that's thrown away is counted once, and not as a refusal.
+  claim result == before.waiting().size - @waiting().size
+  claim @refused.discarded == before.refused.discarded + result
+  claim @refused == Refusals { ..before.refused, discarded: @refused.discarded }
+
+  claim identical(@held, before.held) and @pointer == before.pointer
+  claim @backlog.ring.capacity() == before.backlog.ring.capacity()
+  claim if before.waiting().is_empty() { identical(self, before) }
+
   count = @backlog.discard_stale()
   refusals.record_discarded(edit @refused, count)
   count

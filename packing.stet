@@ -5,7 +5,7 @@
 //     amount    x and y, only in a scroll
 
 import ./events { Amount, Event, Input, Point }
-import ./terms { is_merge, mover, words_for }
+import ./terms { is_merge, mover, pressed_by, released_by, words_for }
 
 pub const max_words = 3
 
@@ -102,6 +102,7 @@ pub inline fn Packed.is_scroll(self) -> Bool {
 
 pub inline fn Packed.pressed(self) -> Input? {
   proved require @is_valid()
+  claim result == pressed_by(@unpack())
 
   match @unpack().action {
     :key_down(key) => :key(key)
@@ -113,6 +114,7 @@ pub inline fn Packed.pressed(self) -> Input? {
 
 pub inline fn Packed.released(self) -> Input? {
   proved require @is_valid()
+  claim result == released_by(@unpack())
 
   match @unpack().action {
     :key_up(key) | :key_cancel(key) => :key(key)

@@ -80,7 +80,8 @@ pub inline fn Ring.get(self, place: Place) -> Packed {
 // Removes an event, and closes the gap.
 pub fn Ring.remove(edit self, place: Place) {
   proved require @has_place(place)
-  claim @events == (old @events).without(place.index) and @capacity() == (old self).capacity()
+  claim @events == (old @events).without(place.index)
+  claim @used < old @used and @capacity() == (old self).capacity()
 
   size = @get(place).size()
   spec earlier = @events[..place.index]

@@ -135,6 +135,22 @@ pub spec fn keeps_order(kept: [Event], all: [Event]) -> Bool {
       and keeps_order(kept[..kept.size - 1], earlier))
 }
 
+// What's left of the events once the stale ones are thrown away. A release goes with its press, if
+// that's among them, and only the other presses and releases stay.
+pub spec fn without_stale(events: [Event]) -> [Event] {
+  claim result.size <= events.size
+  claim every event in result {
+    pressed_by(event) is not none or released_by(event) is not none
+  }
+
+  last = events.last() else return []
+  kept = without_stale(events[..events.size - 1])
+  if pressed_by(last) is not none { return kept + [last] }
+  input = released_by(last) else return kept
+  press = kept.find_where(event => pressed_by(event) == input) else return kept + [last]
+  kept.without(press)
+}
+
 // What a scroll acts on. Any two positions may be in different panes, and a modifier may make it a
 // zoom.
 pub spec data Target { at: Point, modifiers: u8 }
@@ -206,6 +222,7 @@ pub spec fn is_counted(event: Event, before: Refusals, after: Refusals) -> Bool 
     and after.scrolls == before.scrolls + one_if(mover(event) is some(:wheel))
     and after.scroll_x == before.scroll_x + amount.x
     and after.scroll_y == before.scroll_y + amount.y
+    and after.discarded == before.discarded
 }
 
 spec fn one_if(condition: Bool) -> Int {

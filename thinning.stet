@@ -43,6 +43,13 @@ pub proof fn tidy_after_drain(events: [Event], start: Int, count: Int) {
   }
 }
 
+pub proof fn tidy_without_motion(events: [Event]) {
+  require every event in events { is_click(event) }
+  claim is_tidy(events, [])
+
+  if events.size > 0 { tidy_without_motion(events[..events.size - 1]) }
+}
+
 proof fn moved_at_end(a: [Event], b: [Event], who: Mover) {
   claim if has_moved(b, who) { has_moved(a + b, who) }
 
