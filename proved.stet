@@ -1,12 +1,14 @@
-// The promises of SPEC.md, for any pushes, drains and losses of focus in any order. This file is
-// only here for its proofs, and the package's users can't import it.
+// The promises of SPEC.md, for any pushes, drains, discards and losses of focus in any order. This
+// file is only here for its proofs, and the package's users can't import it.
 
 import ./events { Event, Finger, Input, Point }
 import ./input_queue { Batch, Capacity, Queue }
-import ./merging { same_clicks_and_totals, stands_for_between, stands_for_in_turn }
+import ./merging {
+  same_clicks_and_totals, stands_for_between, stands_for_in_turn, stands_for_itself,
+}
 import ./terms {
   Target, clicks_in, finger_in, is_click, keeps_order, needed_by, pointer_in, pressed_by,
-  released_by, scrolled, stands_for,
+  released_by, scrolled, stands_for, without_stale,
 }
 
 // A real queue, with a record of all that has gone in and come out.
@@ -86,6 +88,19 @@ pub fn Session.lose_focus(edit self, time: u32, modifiers: u8) {
   @admitted = proof_only(@admitted + cancels)
 }
 
+// The record of what was admitted starts again here, from what has been delivered and what stays.
+pub fn Session.discard(edit self) {
+  spec before = @queue.waiting()
+  proof same_clicks_and_totals(@delivered + before, @admitted)
+  @queue.discard_stale()
+  @admitted = proof_only(@delivered + @queue.waiting())
+  prove clicks_in(@queue.waiting()) == @queue.waiting()
+  proof {
+    stands_for_itself(@admitted)
+    stays_paired(clicks_in(@delivered), before)
+  }
+}
+
 pub fn Session.drain(edit self, edit batch: Batch) {
   @queue.drain(edit batch)
   @delivered = proof_only(@delivered + batch.events())
@@ -140,6 +155,19 @@ spec fn is_paired(clicks: [Event]) -> Bool {
   is_paired(earlier)
 }
 
+spec fn is_about(event: Event, input: Input) -> Bool {
+  pressed_by(event) == input or needed_by(event) == input
+}
+
+// Whether each press is the last event about its key, button or finger.
+spec fn has_no_whole_click(events: [Event]) -> Bool {
+  every j in 0..events.size {
+    every i in 0..j {
+      if pressed_by(events[i]) is some(input) { not is_about(events[j], input) }
+    }
+  }
+}
+
 spec fn last_pointer(events: [Event]) -> Point? {
   last = events.last() else return none
   pointer_in(last) else last_pointer(events[..events.size - 1])
@@ -167,4 +195,50 @@ proof fn all_released(clicks: [Event], releases: [Event], down: [Input]) {
   if down.size > 0 {
     all_released(clicks, releases[..releases.size - 1], down[1..])
   }
+}
+
+// Throwing away stale events leaves the clicks paired, and the same things down.
+proof fn stays_paired(seen: [Event], waiting: [Event]) {
+  require is_paired(seen + clicks_in(waiting))
+
+  spec kept = without_stale(waiting)
+  claim is_paired(seen + kept) and has_no_whole_click(kept)
+  claim every input: Input {
+    leaves_down(seen + kept, input) == leaves_down(seen + clicks_in(waiting), input)
+  }
+
+  if waiting.last() is some(last) {
+    earlier = waiting[..waiting.size - 1]
+    stays_paired(seen, earlier)
+    was = without_stale(earlier)
+    prove clicks_in(waiting) == clicks_in(earlier) + if is_click(last) { [last] } else { [] }
+    if pressed_by(last) is some(input) { still_down(seen, was, input) }
+    if released_by(last) is some(input)
+        and was.find_where(event => pressed_by(event) == input) is some(at) {
+      paired_without(seen + was[..at], was[at], was[at + 1..], input)
+      prove seen + kept == seen + was[..at] + was[at + 1..]
+      prove seen + was == seen + was[..at] + [was[at]] + was[at + 1..]
+    }
+  }
+}
+
+proof fn still_down(seen: [Event], kept: [Event], input: Input) {
+  require has_no_whole_click(kept)
+  claim every event in kept {
+    if pressed_by(event) == input { leaves_down(seen + kept, input) }
+  }
+
+  if kept.size > 0 { still_down(seen, kept[..kept.size - 1], input) }
+}
+
+// A press can be taken out if nothing after it is about the same input.
+proof fn paired_without(a: [Event], press: Event, b: [Event], input: Input) {
+  require is_paired(a + [press] + b), pressed_by(press) == input
+  require every event in b { not is_about(event, input) }
+  claim is_paired(a + b)
+  claim every other: Input {
+    leaves_down(a + b, other) == (other != input and leaves_down(a + [press] + b, other))
+  }
+
+  if b.size > 0 { paired_without(a, press, b[..b.size - 1], input) }
 }
