@@ -3,6 +3,7 @@
 import ./events { Event }
 import ./terms {
   Target, View, clicks_in, is_all_motion, is_merge, keeps_order, scrolled, stands_for,
+  without_stale, pressed_by, released_by,
 }
 
 pub proof fn stands_for_itself(events: [Event]) { claim stands_for(events, events) }
@@ -124,4 +125,28 @@ proof fn order_of_both(a: [Event], all_a: [Event], b: [Event], all_b: [Event]) {
     order_of_both(a, all_a, b, earlier)
     if b.size > 0 { order_of_both(a, all_a, b[..b.size - 1], earlier) }
   }
+}
+
+pub proof fn stale_keeps_order(events: [Event]) {
+  claim keeps_order(without_stale(events), events)
+
+  if events.last() is some(last) {
+    earlier = events[..events.size - 1]
+    stale_keeps_order(earlier)
+    kept = without_stale(earlier)
+    if released_by(last) is some(input)
+        and kept.find_where(event => pressed_by(event) == input) is some(at) {
+      order_without(kept, at)
+      order_in_turn(kept.without(at), kept, earlier)
+    }
+  }
+}
+
+proof fn order_without(events: [Event], at: Int) {
+  require 0 <= at < events.size
+  claim keeps_order(events.without(at), events)
+
+  order_of_itself(events[..at])
+  order_of_itself(events[at + 1..])
+  order_of_both(events[..at], events[..at + 1], events[at + 1..], events[at + 1..])
 }

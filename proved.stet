@@ -5,6 +5,7 @@ import ./events { Event, Finger, Input, Point }
 import ./input_queue { Batch, Capacity, Queue }
 import ./merging {
   same_clicks_and_totals, stands_for_between, stands_for_in_turn, stands_for_itself,
+  stale_keeps_order,
 }
 import ./terms {
   Target, clicks_in, finger_in, is_click, keeps_order, needed_by, pointer_in, pressed_by,
@@ -90,7 +91,19 @@ pub fn Session.lose_focus(edit self, time: u32, modifiers: u8) {
 
 // The record of what was admitted starts again here, from what has been delivered and what stays.
 pub fn Session.discard(edit self) {
-  spec before = @queue.waiting()
+  spec before = (old @queue).waiting()
+
+  // No click, tap or keystroke that was waiting whole is left, nor any repeat or motion.
+  claim every event in @queue.waiting() {
+    pressed_by(event) is not none or released_by(event) is not none
+  }
+
+  claim every input: Input {
+    strokes_of(@queue.waiting(), input) == loose_ends(strokes_of(before, input))
+  }
+
+  claim keeps_order(@queue.waiting(), before)
+
   proof same_clicks_and_totals(@delivered + before, @admitted)
   @queue.discard_stale()
   @admitted = proof_only(@delivered + @queue.waiting())
@@ -98,6 +111,13 @@ pub fn Session.discard(edit self) {
   proof {
     stands_for_itself(@admitted)
     stays_paired(clicks_in(@delivered), before)
+    stale_keeps_order(before)
+  }
+
+  prove every input: Input {
+    strokes_of(@queue.waiting(), input) == loose_ends(strokes_of(before, input))
+  } by {
+    only_loose_ends_stay(clicks_in(@delivered), before, input)
   }
 }
 
@@ -153,6 +173,19 @@ spec fn is_paired(clicks: [Event]) -> Bool {
   if pressed_by(last) is some(input) and leaves_down(earlier, input) { return false }
   if needed_by(last) is some(input) and not leaves_down(earlier, input) { return false }
   is_paired(earlier)
+}
+
+// The presses and releases of one key, button or finger.
+spec fn strokes_of(events: [Event], input: Input) -> [Event] {
+  events.filter(event => pressed_by(event) == input or released_by(event) == input)
+}
+
+// Those take turns, so only a release at their start or a press at their end lacks its other half.
+spec fn loose_ends(strokes: [Event]) -> [Event] {
+  first = strokes.first() else return []
+  last = strokes[strokes.size - 1]
+  release = if released_by(first) is not none { [first] } else { [] }
+  if pressed_by(last) is not none { release + [last] } else { release }
 }
 
 spec fn is_about(event: Event, input: Input) -> Bool {
@@ -241,4 +274,51 @@ proof fn paired_without(a: [Event], press: Event, b: [Event], input: Input) {
   }
 
   if b.size > 0 { paired_without(a, press, b[..b.size - 1], input) }
+}
+
+proof fn only_loose_ends_stay(seen: [Event], waiting: [Event], input: Input) {
+  require is_paired(seen + clicks_in(waiting))
+
+  spec strokes = strokes_of(waiting, input)
+  claim strokes_of(without_stale(waiting), input) == loose_ends(strokes)
+  claim if strokes.last() is some(newest) {
+    leaves_down(seen + clicks_in(waiting), input) == (pressed_by(newest) == input)
+  }
+
+  if waiting.last() is some(last) {
+    earlier = waiting[..waiting.size - 1]
+    prove clicks_in(waiting) == clicks_in(earlier) + if is_click(last) { [last] } else { [] }
+    only_loose_ends_stay(seen, earlier, input)
+    stays_paired(seen, earlier)
+    was = without_stale(earlier)
+    own = strokes_of([last], input)
+    prove strokes == strokes_of(earlier, input) + own
+    if released_by(last) is some(released)
+        and was.find_where(event => pressed_by(event) == released) is some(at) {
+      (front, back) = (strokes_of(was[..at], input), strokes_of(was[at + 1..], input))
+      strokes_around(was, at, input)
+      prove strokes_of(without_stale(waiting), input) == front + back
+      if released == input {
+        prove back.is_empty()
+        prove front == loose_ends(strokes)
+      } else {
+        prove own.is_empty() and strokes_of([was[at]], input).is_empty()
+      }
+    } else {
+      prove strokes_of(without_stale(waiting), input) == strokes_of(was, input) + own
+      if released_by(last) == input {
+        prove every event in strokes_of(was, input) { pressed_by(event) != input }
+        prove strokes_of(earlier, input).is_empty()
+      }
+    }
+  }
+}
+
+proof fn strokes_around(events: [Event], at: Int, input: Input) {
+  require 0 <= at < events.size
+
+  spec front = strokes_of(events[..at], input)
+  spec back = strokes_of(events[at + 1..], input)
+  claim strokes_of(events, input) == front + strokes_of([events[at]], input) + back
+  claim strokes_of(events.without(at), input) == front + back
 }
