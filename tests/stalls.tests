@@ -1,4 +1,4 @@
-// Long stalls in large rings. test/linear_time.sh counts the work that they take.
+// Long stalls in large rings. test/linear_time.sh and test/limits.sh count the work that they take.
 
 import input_queue { Action, Amount, Batch, Event, Point, Queue }
 import random
@@ -93,3 +93,37 @@ fn any_stall(seed: Int, spell: Int) -> Bool {
 }
 
 test "each refusal in a long stall is counted" (seed: u16) { expect any_stall(seed, 250) }
+
+fn stroke(n: Int, is_press: Bool) -> Action {
+  (id, to) = (u16.wrap(n / 3), at(n, 0))
+  match n % 3 {
+    0 => if is_press { :key_down(id) } else { :key_up(id) }
+    1 => if is_press { :button_down(u8.wrap(id), to) } else { :button_up(u8.wrap(id), to) }
+    else => if is_press { :touch_down(id, to) } else { :touch_up(id, to) }
+  }
+}
+
+// While a level loads, the player presses one new thing after another, and lets each go `overlap`
+// presses later. The first few presses were delivered, and the last few are still down. Returns
+// whether discarding left just those halves. Without `discards`, it only fills the queue.
+fn loading(overlap: Int, clicks: Int, discards: Bool) -> Bool {
+  var queue = Queue.new(64 * (clicks + 2 * overlap)), batch = Batch.new(2 * overlap)
+  for n in 0..overlap { queue.push(Event { time: 0, action: stroke(n, true) }) }
+  queue.drain(edit batch)
+  for n in 0..clicks {
+    queue.push(Event { time: 0, action: stroke(n + overlap, true) })
+    queue.push(Event { time: 0, action: :move(at(n, n)) })
+    queue.push(Event { time: 0, action: stroke(n, false) })
+  }
+
+  if not discards { return true }
+  count = queue.discard_stale()
+  queue.drain(edit batch)
+  halves = List.filled_by(overlap, n => stroke(n, false))
+    + List.filled_by(overlap, n => stroke(clicks + n, true))
+  count == 3 * clicks - 2 * overlap and batch.events().map(event => event.action) == halves
+}
+
+test "discarding 20,000 clicks that overlap leaves only the halves at each end" {
+  expect loading(each(1, 10), 20_000, discards: true)
+}
