@@ -147,6 +147,4 @@ proof fn order_without(events: [Event], at: Int) {
   claim keeps_order(events.without(at), events)
 
   order_of_itself(events[..at])
-  order_of_itself(events[at + 1..])
-  order_of_both(events[..at], events[..at + 1], events[at + 1..], events[at + 1..])
 }

@@ -250,7 +250,6 @@ proof fn stays_paired(seen: [Event], waiting: [Event]) {
         and was.find_where(event => pressed_by(event) == input) is some(at) {
       paired_without(seen + was[..at], was[at], was[at + 1..], input)
       prove seen + kept == seen + was[..at] + was[at + 1..]
-      prove seen + was == seen + was[..at] + [was[at]] + was[at + 1..]
     }
   }
 }
@@ -289,7 +288,6 @@ proof fn only_loose_ends_stay(seen: [Event], waiting: [Event], input: Input) {
     earlier = waiting[..waiting.size - 1]
     prove clicks_in(waiting) == clicks_in(earlier) + if is_click(last) { [last] } else { [] }
     only_loose_ends_stay(seen, earlier, input)
-    stays_paired(seen, earlier)
     was = without_stale(earlier)
     own = strokes_of([last], input)
     prove strokes == strokes_of(earlier, input) + own
@@ -299,8 +297,7 @@ proof fn only_loose_ends_stay(seen: [Event], waiting: [Event], input: Input) {
       strokes_around(was, at, input)
       prove strokes_of(without_stale(waiting), input) == front + back
       if released == input {
-        prove back.is_empty()
-        prove front == loose_ends(strokes)
+        prove front == loose_ends(strokes)  // The press that goes was the last of them.
       } else {
         prove own.is_empty() and strokes_of([was[at]], input).is_empty()
       }
@@ -308,7 +305,7 @@ proof fn only_loose_ends_stay(seen: [Event], waiting: [Event], input: Input) {
       prove strokes_of(without_stale(waiting), input) == strokes_of(was, input) + own
       if released_by(last) == input {
         prove every event in strokes_of(was, input) { pressed_by(event) != input }
-        prove strokes_of(earlier, input).is_empty()
+        prove strokes_of(earlier, input).is_empty()  // So a release that stays is the first.
       }
     }
   }

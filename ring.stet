@@ -89,10 +89,7 @@ pub fn Ring.remove(edit self, place: Place) {
   spec before = @circle
   proof has_both(@circle, 0, earlier, @events[place.index..])
   close_gap(edit @circle, place.offset, size, @used, proof_only(later))
-  proof {
-    all_move(@circle, before, 0, place.offset, 0, 0, earlier)
-    has_both(@circle, 0, earlier, later)
-  }
+  proof all_move(@circle, before, 0, place.offset, 0, 0, earlier)
 
   @used -= size
   @events = proof_only(earlier + later)

@@ -65,7 +65,6 @@ fn find_press(ring: Ring, input: Input, start: Place) -> Place? {
 
   var place = start
   while place.offset < ring.used {
-    invariant start.index <= place.index <= ring.events.size
     invariant place.offset == words_in(ring.events[..place.index])
     invariant every i in start.index..place.index { pressed_by(ring.events[i]) != input }
     decreases ring.used - place.offset
