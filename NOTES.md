@@ -5,6 +5,8 @@
   ticket only names those that wait whole. It's kept, so a player who holds W as the level appears
   can walk, and `is_down` stays true until the release. But a held trigger fires once. To be rid of
   those presses too, call `cancel_all` first.
+- Should the waiting `up` of a press that was delivered before the loading screen become a cancel?
+  Rule 1 keeps it from being discarded, and it stays an `up`, so it can still complete that click.
 
 ## Rules that must always hold
 1. No key, button or finger sticks: once I let go, a press that was delivered gets its release,
@@ -41,8 +43,6 @@
 - Movements merge whatever their modifiers are, and keep the newest one's.
 - There's one keyboard and one pointer. A key's repeats aren't merged, since each types a character.
 - If a key's press was refused and the key then repeats as `key_down`, that's a new press.
-- Rule 1 outranks discarding: the waiting release of a delivered press stays, and an `up` isn't
-  turned into a cancel.
 - Reservations alone can start merging in an empty queue. Discarding then changes nothing, so
   merging goes on, though a drain would end it.
 - The limit on memory leaves out the `Queue` value itself, whose size is fixed. That alone is more

@@ -102,6 +102,17 @@ finger, as given below.
 It's the same as pushing those cancels one by one. So waiting events are delivered first, a late
 release, repeat or finger's movement is `not_down`, and with nothing down it changes nothing.
 
+## After a loading screen
+
+`queue.discard_stale()` throws away the input that's waiting, and returns how many events that was,
+counting merged ones as one. Their room is free at once. The next drain adds them up in
+`batch.refused.discarded`, which isn't part of `total()` or the scroll sums.
+
+Only two things stay, unchanged: the release of a press that you've been given, so that nothing
+sticks, and the press of something that's still down. To be rid of those presses too, call
+`cancel_all` first. Discarding changes none of the answers below, so you can draw the cursor at
+`pointer_position()`.
+
 ## Asking what's down, and where
 
 | Call | Answer |
@@ -164,11 +175,17 @@ stay apart, it took 0.003 ms at 4 KB, 0.05 ms at 64 KB and 1 ms at 1 MB.
 Cancelling and asking take time at most in step with the number of things down. Cancelling every key,
 button and finger that has an id, which is 131,328 of them, took 2 ms.
 
+For a given number of things down at once, discarding takes time in step with what's waiting. A ring
+full of keystrokes took 0.01 ms at 4 KB and 1.6 ms at 1 MB. Each release is looked for among what
+was down, so a crowd costs more: 14 ms with 2,256 things down at once, and 49 s with all 131,328.
+
 ## What's proved
 
-These hold for a ring of any size, and any pushes, drains and calls of `cancel_all` in any order. A
-"click" here is any press, repeat or release. The claims are on the queue's methods in
-input_queue.stet, and on a whole session in proved.stet. terms.stet defines their terms.
+These hold for a ring of any size, and any pushes, drains and calls of `cancel_all` and
+`discard_stale` in any order. A "click" here is any press, repeat or release. After a discard, what
+was "admitted" starts again from what you had been given and what stayed. The claims are on the
+queue's methods in input_queue.stet, and on a whole session in proved.stet. terms.stet defines their
+terms.
 
 - **Nothing sticks.** The release of an admitted press is never refused. Once you've drained the
   queue, you've been given a release for each press that you were given, if one was pushed after it.
@@ -176,10 +193,14 @@ input_queue.stet, and on a whole session in proved.stet. terms.stet defines thei
 - **Losing focus leaves nothing stuck.** However full the queue is, `cancel_all` keeps what's waiting
   and adds exactly one cancel for each thing that was down, newest press first, with your time and
   modifiers. Nothing is down afterward, and nothing has been refused.
+- **Discarding leaves no whole click, tap or keystroke,** and no repeat, movement or scroll. Of each
+  key, button or finger's waiting presses and releases, it keeps just the first if that's a release,
+  and the last if that's a press, unchanged and in order. Each event that goes is counted once, in
+  the next drain's `discarded` and in no other count. With nothing waiting, it changes nothing.
 - **What's down is what you'd have down** if you drained the queue now. `down()` lists each such
   thing once, oldest press first.
-- **Positions are as the table under "Asking" says,** whatever was merged, refused or drained, and
-  `cancel_all` puts its cancels at them.
+- **Positions are as the table under "Asking" says,** whatever was merged, refused, drained or
+  discarded, and `cancel_all` puts its cancels at them.
 - **Clicks land where they happened.** Each admitted click is delivered once, in order and
   unchanged, except that a key's second press becomes a repeat. Between any two clicks, you get the
   newest admitted movement of the pointer and of each finger, and the newest scroll's position.
@@ -197,6 +218,8 @@ input_queue.stet, and on a whole session in proved.stet. terms.stet defines thei
 - **`push` and `drain` always end, and never allocate.** `drain` never panics, and `push` only would
   if a count overflowed, after 2^63 refusals with no drain.
 - **Cancelling and asking always end, and never allocate or panic.**
+- **Discarding always ends, and never allocates.** It would only panic if its count overflowed,
+  after 2^63 events with no drain.
 
 `stet add` still reports some guards and calls of `panic`, since it doesn't use the claims. They
 rule out all but those counts, and their sum in `Refusals.total`.
@@ -210,7 +233,7 @@ choice between `queued` and `merged` for motion. The tests check these on genera
 directly and against a plain version of the queue. Sharing a queue behind a lock is only tested too.
 
 So is the time that merging takes. test/linear_time.sh counts the work of 204 stalls, each at two
-lengths, and checks that it grows in step with them. test/limits.sh does the same for cancelling and
-asking, and measures what a queue allocates.
+lengths, and checks that it grows in step with them. test/limits.sh does the same for cancelling,
+asking and discarding, and measures what a queue allocates.
 
 The sizes that you give `Queue.new` and `Batch.new` are checked at run time, and a bad one panics.
