@@ -182,21 +182,20 @@ was down, so a crowd costs more: 14 ms with 2,256 things down at once, and 49 s 
 ## What's proved
 
 These hold for a ring of any size, and any pushes, drains and calls of `cancel_all` and
-`discard_stale` in any order. A "click" here is any press, repeat or release. After a discard, what
-was "admitted" starts again from what you had been given and what stayed. The claims are on the
-queue's methods in input_queue.stet, and on a whole session in proved.stet. terms.stet defines their
-terms.
+`discard_stale` in any order. A "click" here is any press, repeat or release, even a key's. An event
+is "admitted" if it wasn't refused, but it no longer counts once you discard it, or the event that
+it was merged into.
 
 - **Nothing sticks.** The release of an admitted press is never refused. Once you've drained the
   queue, you've been given a release for each press that you were given, if one was pushed after it.
   You never get a release or a repeat without its press, or two presses with no release between.
 - **Losing focus leaves nothing stuck.** However full the queue is, `cancel_all` keeps what's waiting
   and adds exactly one cancel for each thing that was down, newest press first, with your time and
-  modifiers. Nothing is down afterward, and nothing has been refused.
-- **Discarding leaves no whole click, tap or keystroke,** and no repeat, movement or scroll. Of each
-  key, button or finger's waiting presses and releases, it keeps just the first if that's a release,
-  and the last if that's a press, unchanged and in order. Each event that goes is counted once, in
-  the next drain's `discarded` and in no other count. With nothing waiting, it changes nothing.
+  modifiers. None of them is refused, and nothing is down afterward.
+- **Discarding leaves no whole click, tap or keystroke,** and no repeat, movement or scroll. It
+  keeps only the releases of presses that you've been given, and the presses of things that are
+  still down, unchanged and in order. Each event that goes is counted once, in the next drain's
+  `discarded` and in no other count. With nothing waiting, it changes nothing.
 - **What's down is what you'd have down** if you drained the queue now. `down()` lists each such
   thing once, oldest press first.
 - **Positions are as the table under "Asking" says,** whatever was merged, refused, drained or
@@ -209,31 +208,38 @@ terms.
   modifiers.
 - **Order is kept.** What's delivered is what was admitted, in that order and with only some motion
   left out, apart from the amounts of merged scrolls.
-- **A refusal has its reason.** `not_down` and `already_down` come exactly when the table above
-  says, and `no_room` only if the event doesn't fit beside what's waiting and the releases that are
-  owed. Each refusal is counted under its kind, in the next drain's summary and no other.
-- **Waving the mouse costs nothing.** `no_room` only comes once the pointer and each finger have at
-  most one waiting movement between any two clicks, and never for a movement that could replace one.
+- **A refusal has its reason.** `not_down` and `already_down` come exactly when the table under
+  "Refusals" says, and `no_room` only if the event doesn't fit beside what's waiting and the room
+  reserved for releases. Each refusal is counted under its kind, in the next drain's summary and no
+  other.
+- **Movements are merged before anything is refused for room.** By then, the pointer and each finger
+  have at most one waiting movement between any two clicks, and a movement that could replace one
+  always fits. Those that remain still take room, so 4 KB holds 256 keystrokes with the mouse still,
+  but 85 if it keeps moving.
 - **A drain** hands over the oldest events, until the batch is full or the queue is empty.
-- **`push` and `drain` always end, and never allocate.** `drain` never panics, and `push` only would
-  if a count overflowed, after 2^63 refusals with no drain.
-- **Cancelling and asking always end, and never allocate or panic.**
-- **Discarding always ends, and never allocates.** It would only panic if its count overflowed,
-  after 2^63 events with no drain.
+- **Pushing, draining, cancelling, discarding and asking always end, and never allocate.**
+- **Draining, cancelling and asking never panic.** Nor do pushing and discarding, except where they
+  add to the summary's counts.
 
-`stet add` still reports some guards and calls of `panic`, since it doesn't use the claims. They
-rule out all but those counts, and their sum in `Refusals.total`.
+The proofs don't rule out a panic in that counting, or in `Refusals.total`. As they're written,
+those only panic after 2^63 events with no drain. `stet add` reports other possible panics too,
+since it doesn't use the proofs.
+
+The claims are on the queue's methods in input_queue.stet, and on a whole session in proved.stet.
+terms.stet defines their terms.
 
 ## What's only tested
 
-The proofs don't say when merging starts or stops, or which scrolls are added together. So it's only
-tested that nothing is merged until the ring fills or after it has been emptied, that scrolls then
-merge just as "Merging" says, and that nothing is refused for room which that would free. So is the
-choice between `queued` and `merged` for motion. The tests check these on generated sessions,
-directly and against a plain version of the queue. Sharing a queue behind a lock is only tested too.
+The proofs don't say when merging starts or stops, or which scrolls are added together. So these are
+only tested, on generated sessions, both directly and against a plain version of the queue:
 
-So is the time that merging takes. test/linear_time.sh counts the work of 204 stalls, each at two
-lengths, and checks that it grows in step with them. test/limits.sh does the same for cancelling,
-asking and discarding, and measures what a queue allocates.
+- Merging starts only when an event doesn't fit, and stops once you've emptied the queue.
+- Scrolls merge just as "Merging" says, and nothing is refused for room that this would free.
+- `push` chooses rightly between `queued` and `merged` for a movement or a scroll.
+
+Sharing a queue behind a lock is only tested too, as are the limits on time and memory.
+test/linear_time.sh counts the work of 204 stalls, each at two lengths, and checks that it grows in
+step with them. test/limits.sh does the same for cancelling, asking and discarding, and measures
+what a queue allocates.
 
 The sizes that you give `Queue.new` and `Batch.new` are checked at run time, and a bad one panics.
