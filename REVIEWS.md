@@ -42,3 +42,43 @@ Each of these follows the rules as they're written, but could hurt a player. The
 
 Discarding is quadratic in the number of things down at once, as README.md says. It took 16 s with
 65,536 keys down, but no real player could cause that.
+
+## 2027-01-07, at c84b14a: no bug found
+
+### What I tried
+I looked where the review above didn't. All of it ran in built programs, which aren't committed.
+- Real threads: three pushed 21 million events through a `locked port`, with cancels and discards,
+  while a fourth drained. Rings were 32 bytes to 64 KB. Each thread's events arrived in order, and
+  nothing stuck. The refusals and discards added up, and so did the clicks, cancels and scrolls in
+  the runs with no discards.
+- A caller in C, with `malloc` counted. Nothing was allocated after `new` in 11 million pushes, with
+  drains, cancels, discards and questions among them. None of 37 sizes of ring took more than 2.82
+  times its size. Valgrind found no error or leak in a shorter run.
+- The same 11 million pushes, with only drains, on the versions from before discarding (31adb19) and
+  before cancelling (d376bde). A digest of what was refused and delivered matched today's on both.
+- An application that drains slowly and never catches up, under seven kinds of load, in rings of
+  4 KB to 16 MB. A ring 4,096 times as large never doubled the time for an event.
+- Copying a queue, losing focus before a discard, the demo of a stall, and `stet release`. Each
+  works. Pushing inside a `for` over `down()` doesn't compile, and `down().list()` serves for that.
+
+I didn't try a build for JavaScript or WebAssembly.
+
+### For the owner to decide
+The six questions above are still open. These three also follow the rules as they're written, but
+could hurt a user. The rings are 4 KB.
+
+7. **A click can be refused while the keystroke after it is admitted.** Push 170 scrolls at
+   different positions, click on another file, and tap Delete. The click needs 32 bytes and is
+   `no_room`, but Delete needs 16 and arrives, so the file that was selected before is deleted. The
+   same happens after 255 keystrokes. The summary counts the press, but doesn't say where the gap
+   is. Should later presses be refused too, until the application has drained up to the gap?
+8. **Merging scrolls in opposite directions can make a click hit the wrong row.** With a list at its
+   top, scroll up by 300 and down by 100, and click. Unmerged, the list stops at its top and then
+   goes down by 100. After 300 movements have started merging, one scroll of 200 up arrives, so the
+   list stays at its top. The sum is exact, as SPEC.md asks. Should such scrolls stay apart?
+9. **A drag loses its whole path at once, and the drain gives no sign of it.** Press a button, move
+   254 times and release it, and every point arrives. With 255 movements only the last does, and
+   the summary is all zeros. So a drawn curve becomes a line. A finger that's dragged 150 steps away
+   and 150 back arrives as a press, a movement and a release at one point, which looks like a tap.
+   Only the outcome of `push` tells of a merge, and that may be on another thread. Should the
+   summary count merged events, or README.md warn of this?
