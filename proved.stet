@@ -19,6 +19,9 @@ pub type Session {
   tracked: ProofOnly<List<Event>> = proof_only([]),  // What was pushed, less refused presses.
   admitted: ProofOnly<List<Event>> = proof_only([]),
   delivered: ProofOnly<List<Event>> = proof_only([]),
+
+  // Whether a press was lost for lack of room, with no drain since, and nothing discarded.
+  has_gap: ProofOnly<Bool> = proof_only(false),
 }
   claim stands_for(@delivered + @queue.waiting(), @admitted)
   claim is_paired(clicks_in(@admitted))
@@ -38,6 +41,9 @@ pub type Session {
 pub fn Session.new(bytes: Capacity) -> Session { Session { queue: Queue.new(bytes) } }
 
 pub fn Session.push(edit self, event: Event) {
+  // No press gets in behind a lost one that the application doesn't know of.
+  claim if old @has_gap { presses_in(@admitted) == presses_in(old @admitted) }
+
   spec before = @queue.waiting()
   spec taken = @queue.reading_of(event)
   outcome = @queue.push(event)
@@ -57,6 +63,7 @@ pub fn Session.push(edit self, event: Event) {
   spec is_refused_press = outcome.is_refused() and pressed_by(event) is not none
   @tracked = proof_only(if is_refused_press { @tracked } else { @tracked + [event] })
   @admitted = proof_only(@admitted + added)
+  @has_gap = proof_only(@has_gap or (outcome is :no_room and pressed_by(taken) is not none))
 }
 
 pub fn Session.lose_focus(edit self, time: u32, modifiers: u8) {
@@ -107,6 +114,7 @@ pub fn Session.discard(edit self) {
   proof same_clicks_and_totals(@delivered + before, @admitted)
   @queue.discard_stale()
   @admitted = proof_only(@delivered + @queue.waiting())
+  @has_gap = proof_only(@has_gap and @queue.waiting().size == before.size)
   prove clicks_in(@queue.waiting()) == @queue.waiting()
   proof {
     stands_for_itself(@admitted)
@@ -124,6 +132,7 @@ pub fn Session.discard(edit self) {
 pub fn Session.drain(edit self, edit batch: Batch) {
   @queue.drain(edit batch)
   @delivered = proof_only(@delivered + batch.events())
+  @has_gap = proof_only(false)
 }
 
 // The application drains until the queue is empty. It can do so at any point in a session.
@@ -173,6 +182,10 @@ spec fn is_paired(clicks: [Event]) -> Bool {
   if pressed_by(last) is some(input) and leaves_down(earlier, input) { return false }
   if needed_by(last) is some(input) and not leaves_down(earlier, input) { return false }
   is_paired(earlier)
+}
+
+spec fn presses_in(events: [Event]) -> [Event] {
+  events.filter(event => pressed_by(event) is not none)
 }
 
 // The presses and releases of one key, button or finger.

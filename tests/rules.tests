@@ -105,6 +105,30 @@ test "events arrive in order, and at most once" (words: Words, seed: u32) {
   for i in 1..delivered.size { expect delivered[i - 1].time < delivered[i].time }
 }
 
+test "no press is admitted between a lost one and the drain that reports it" (
+  words: Words,
+  seed: u32,
+) {
+  var queue = Queue.new(8 * words), run = Run {}, has_gap = false
+  for step in session(seed) {
+    match step {
+      :push(event) => {
+        is_new_press = is_press(event.action)
+          and control(event.action) is some(input)
+          and not queue.is_down(input)
+        outcome = queue.push(event)
+        if is_new_press and has_gap { expect outcome == :no_room }
+        if is_new_press and outcome == :no_room { has_gap = true }
+      }
+      :drain(max_events) => {
+        run.drain(edit queue, max_events)
+        if has_gap { expect run.summaries[run.summaries.size - 1].presses > 0 }
+        has_gap = false
+      }
+    }
+  }
+}
+
 fn scrolled_down(events: [Event]) -> Int {
   events.sum(event => if event.action is :scroll(_, amount) { Int(amount.y) } else { 0 })
 }
