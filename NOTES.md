@@ -34,6 +34,8 @@
 14. A click, tap or keystroke that's waiting whole, from its press to its release, never reaches my
     application after I discard.
 15. For a given number of things down at once, discarding takes time at most in step with the ring.
+16. Once a press is lost for lack of room, no other press gets in until a drain has told me, or I've
+    thrown stale input away. Releases still always get in.
 
 ## Other rules
 - A summary goes to the next drain, even if events from before those refusals are still queued.

@@ -148,9 +148,14 @@ where it's scrolled, push every scroll at one position.
 | Outcome | Meaning |
 |-|-|
 | `queued`, `merged` | The event was admitted. |
-| `no_room` | It doesn't fit, even after merging. For a press, its release counts too. |
+| `no_room` | It doesn't fit, even after merging. For a press, its release counts too. Or it's a press that follows a lost one, as below. |
 | `not_down` | It's a release, a repeat or a finger's movement, whose press wasn't admitted. |
 | `already_down` | It's a second press of a button or a finger. A key's is taken as `key_repeat`. |
+
+**Once a press is `no_room`, so is every later press,** even if it would fit, so that Delete can't
+arrive without the click that chose its file. That ends at the next drain, however few events it
+takes, or at a discard that throws something away. A second press of something that's down is still
+`already_down` or a repeat, and no other event is held up.
 
 `batch.refused` counts the `presses`, `repeats`, `releases`, `moves` and `scrolls` that were refused
 since the last drain, and adds up those scrolls in `scroll_x` and `scroll_y`. These sums cover all

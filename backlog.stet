@@ -20,7 +20,7 @@ import ./thinning {
 
 pub type Backlog {
   pub readonly ring: Ring,
-  is_merging: Bool = false,
+  pub readonly is_merging: Bool = false,
   run: Run,  // The motion that a new event may be merged with. It's empty unless it's merging.
 }
   claim @run.events.size <= @ring.events.size
@@ -50,6 +50,7 @@ pub inline fn Backlog.add(edit self, event: Packed, keep_free: Int) -> Added {
     not @fits(event, keep_free) and is_thinned(@ring.events + [event.unpack()])
   }
 
+  claim if result is :no_room or old @is_merging { @is_merging }
   claim if result is :merged { event.is_motion() }
   claim if result is :queued {
     @ring.used <= old @ring.used + event.size() and @ring.used + keep_free <= @ring.capacity()
@@ -125,6 +126,7 @@ pub fn Backlog.discard_stale(edit self) -> Size {
   claim result == old @ring.events.size - @ring.events.size
   claim @ring.used <= old @ring.used and @ring.capacity() == (old @ring).capacity()
   claim if (old self).is_empty() { identical(self, old self) }
+  claim if result == 0 { @is_merging == old @is_merging }
 
   // An empty ring may be merging, and that mustn't change either.
   if @is_empty() { return 0 }

@@ -36,8 +36,8 @@ pub type Capacity = Size where it >= 32 and it % word_bytes == 0
 // What became of an event that was pushed.
 pub type Outcome =
   | queued
-  | merged  // It's queued, as one event with an earlier movement or scroll.
-  | no_room
+  | merged        // It's queued, as one event with an earlier movement or scroll.
+  | no_room       // It doesn't fit, or it's a press that follows one that didn't.
   | not_down      // A release, a repeat or a finger's movement, whose press the queue didn't admit.
   | already_down  // A second press of a button or a finger, with no release between.
 
@@ -48,11 +48,16 @@ pub type Queue {
   held: Held,  // The controls whose press has been admitted, and whose release hasn't come.
   pointer: Point? = none,
   refused: Refusals = Refusals {},
+
+  // Whether a press was refused for room, and the application has yet to drain or discard. Later
+  // presses are refused until then, since they may have relied on that one.
+  internal readonly has_lost_press: Bool = false,
 }
   // The releases of all that's down fit in the ring.
   claim @backlog.ring.used + @held.reserved <= @backlog.ring.capacity()
   claim @held.capacity() == @backlog.ring.capacity()
   claim @backlog.is_merged()
+  claim if @has_lost_press { @backlog.is_merging }
   // A button that's down has a place to be cancelled at.
   claim @pointer is not none or every button: Button { not @held.has(Control.button(button)) }
 
@@ -62,7 +67,7 @@ pub fn Queue.new(bytes: Capacity) -> Queue {
   claim result.held.reserved == 0
     and result.free_words() * 8 == bytes
     and result.refused == Refusals {}
-  claim result.pointer_position() is none
+  claim result.pointer_position() is none and not result.has_lost_press
 
   words = bytes / word_bytes
 
@@ -127,9 +132,13 @@ pub fn Queue.push(edit self, event: Event) -> ignorable Outcome {
   // Nothing is refused without a reason. A press needs room for its release, which is its own size.
   claim (result is :not_down) == (needed_by(event) is some(input) and not before.is_down(input))
   claim (result is :already_down) == (pressed_by(taken) is some(input) and before.is_down(input))
-  claim if result is :no_room {
+  claim if result is :no_room and not (is_press and before.has_lost_press) {
     before.free_words() <= @free_words() < words_for(event) * if is_press { 2 } else { 1 }
   }
+
+  // Once a press is lost for lack of room, so is each one after it.
+  claim if is_press and before.has_lost_press { not is_admitted }
+  claim @has_lost_press == (before.has_lost_press or (is_press and result is :no_room))
 
   // Waving the mouse costs nothing: there's no refusal while a movement could be merged away.
   claim if result is :no_room { is_thinned(@waiting() + [taken]) }
@@ -170,9 +179,11 @@ pub fn Queue.drain(edit self, edit batch: Batch) {
   claim batch.events().size == min(batch.slots.size, (old self).waiting().size)
   claim batch.slots.size == old batch.slots.size
   claim batch.refused == old @refused and @refused == Refusals {}
+  claim not @has_lost_press
 
   batch.size = @backlog.drain(edit batch.slots)
   batch.refused = replace(edit @refused, Refusals {})
+  @has_lost_press = false
 }
 
 // Cancels every key, button and finger that's down, newest press first, and returns how many that
@@ -195,12 +206,14 @@ pub fn Queue.cancel_all(edit self, time: u32, modifiers: u8 = 0) -> ignorable Si
 
   claim @held.all().is_empty() and every input: Input { not @is_down(input) }
   claim @pointer == before.pointer and @refused == before.refused
+  claim @has_lost_press == before.has_lost_press
   claim @backlog.ring.capacity() == before.backlog.ring.capacity()
 
   count = @held.all().size
   for newest in reverse 0..count {
     invariant @held.all() == before.held.all()[..newest]
     invariant @pointer == before.pointer and @refused == before.refused
+    invariant @has_lost_press == before.has_lost_press
     invariant @backlog.ring.capacity() == before.backlog.ring.capacity()
     invariant every finger: Finger {
       @held.position(finger) is none or @held.position(finger) == before.held.position(finger)
@@ -233,12 +246,14 @@ pub fn Queue.discard_stale(edit self) -> ignorable Size {
   claim @refused.discarded == before.refused.discarded + result
   claim @refused == Refusals { ..before.refused, discarded: @refused.discarded }
 
+  claim @has_lost_press == (before.has_lost_press and result == 0)
   claim identical(@held, before.held) and @pointer == before.pointer
   claim @backlog.ring.capacity() == before.backlog.ring.capacity()
   claim if before.waiting().is_empty() { identical(self, before) }
 
   count = @backlog.discard_stale()
   refusals.record_discarded(edit @refused, count)
+  if count > 0 { @has_lost_press = false }
   count
 }
 
@@ -325,7 +340,11 @@ inline fn Queue.press(edit self, control: Control, event: Packed) -> Outcome {
 
   if @held.has(control) { return :already_down }
   keep_free = @held.reserved + control.release_size()
-  if @backlog.add(event, keep_free) is :no_room { return :no_room }
+  if @has_lost_press or @backlog.add(event, keep_free) is :no_room {
+    @has_lost_press = true
+    return :no_room
+  }
+
   @held.add(control, event.point())
   :queued
 }

@@ -52,8 +52,11 @@ test "a capacity is a whole number of words, and holds a click" {
 test "a press is refused unless its release fits too" {
   var queue = Queue.new(40)
   queue.send_all([:key_down(1), :key_up(1)])
-  expect queue.send(:button_down(1, at(0))) == :no_room
-  expect queue.send(:touch_down(1, at(0))) == :no_room
+  for press in [Action.button_down(1, at(0)), :touch_down(1, at(0))] {
+    var spare = copy queue  // A refused press would hold up the next one.
+    expect spare.send(press) == :no_room
+  }
+
   expect queue.send(:key_down(2)) == :queued
   expect queue.send(:key_down(3)) == :no_room
 }

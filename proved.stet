@@ -25,6 +25,7 @@ pub type Session {
 }
   claim stands_for(@delivered + @queue.waiting(), @admitted)
   claim is_paired(clicks_in(@admitted))
+  claim @queue.has_lost_press == @has_gap
   claim every input: Input {
     @queue.is_down(input) == leaves_down(clicks_in(@admitted), input)
   }

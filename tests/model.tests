@@ -10,6 +10,7 @@ type PlainQueue {
   is_merging: Bool = false,
   refused: List<Action> = [],
   discarded: Int = 0,
+  takes_presses: Bool = true,
   history: List<(Action, Outcome)> = [],  // All that was ever pushed.
 }
 
@@ -106,6 +107,14 @@ fn PlainQueue.offer(edit self, event: Event) -> Outcome {
 }
 
 fn PlainQueue.add(edit self, event: Event) -> Outcome {
+  var outcome: Outcome = :no_room
+  if @takes_presses or not is_press(event.action) { outcome = @add_if_it_fits(event) }
+  if outcome == :no_room { @refused.push(event.action) }
+  if outcome == :no_room and is_press(event.action) { @takes_presses = false }
+  outcome
+}
+
+fn PlainQueue.add_if_it_fits(edit self, event: Event) -> Outcome {
   var outcome = @try_adding(event)
   if outcome == :no_room and not @is_merging {
     @is_merging = true
@@ -113,7 +122,6 @@ fn PlainQueue.add(edit self, event: Event) -> Outcome {
     outcome = @try_adding(event)
   }
 
-  if outcome == :no_room { @refused.push(event.action) }
   outcome
 }
 
@@ -154,6 +162,7 @@ fn PlainQueue.discard_stale(edit self) -> Int {
   count = @events.size - kept.size
   @events = kept
   @discarded += count
+  if count > 0 { @takes_presses = true }
   if @events.is_empty() { @is_merging = false }
   count
 }
@@ -161,6 +170,7 @@ fn PlainQueue.discard_stale(edit self) -> Int {
 fn PlainQueue.drain(edit self, max_events: Size) -> (List<Event>, Refusals) {
   events = copy @events.first_items(max_events)
   @events.remove_range(0, events.size)
+  @takes_presses = true
   if @events.is_empty() { @is_merging = false }
   (events, summary(replace(edit @refused, []), replace(edit @discarded, 0)))
 }
