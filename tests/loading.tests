@@ -84,6 +84,27 @@ test "a delivered press still gets its own release, and not a later click's" {
   expect window.batch.refused == Refusals { discarded: 2 }
 }
 
+test "a drag that was aborted during loading is cancelled, and not dropped" {
+  var window = Window.new(4096)
+  window.send([:button_down(1, at(10, 10))])
+  _ = window.drain()
+  window.send([:key_down(1), :key_up(1), :move(at(500, 500)), :button_up(1, at(500, 500))])
+  expect window.queue.discard_stale() == 3
+  expect window.drain() == [(5, :button_cancel(1, at(500, 500)))]
+  expect window.batch.refused == Refusals { discarded: 3 }
+}
+
+test "a waiting up becomes a cancel even if nothing is thrown away, and a later one doesn't" {
+  var window = Window.new(4096)
+  window.send([:key_down(1), :touch_down(2, at(1, 1)), :key_down(3)])
+  _ = window.drain()
+  window.send([:key_up(1), :touch_up(2, at(4, 4))])
+  expect window.queue.discard_stale() == 0
+  window.send([:key_up(3)])
+  expect window.drain() == [(4, :key_cancel(1)), (5, :touch_cancel(2, at(4, 4))), (6, :key_up(3))]
+  expect window.batch.refused == Refusals {}
+}
+
 test "what's still down keeps its newest press, and can be released" {
   var window = Window.new(4096)
   window.send([:key_down(1), :touch_down(1, at(1, 1)), :key_up(1), :key_down(1), :key_repeat(1)])
