@@ -101,6 +101,11 @@ pub fn Session.lose_focus(edit self, time: u32, modifiers: u8) {
 pub fn Session.discard(edit self) {
   spec before = (old @queue).waiting()
 
+  // Nothing that's left can complete a click, a drop or a keystroke.
+  claim every event in @queue.waiting() {
+    event.action is not :key_up(_) | :button_up(_, _) | :touch_up(_, _)
+  }
+
   // No click, tap or keystroke that was waiting whole is left, nor any repeat or motion.
   claim every event in @queue.waiting() {
     pressed_by(event) is not none or released_by(event) is not none

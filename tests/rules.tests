@@ -272,3 +272,19 @@ test "discarding at any moment leaves no whole click, nothing stuck and nothing 
     }
   }
 }
+
+test "no up outlasts a discard at any moment, and nothing sticks" (words: Words, seed: u32) {
+  var queue = Queue.new(8 * words), run = Run {}
+  for step in session(seed) {
+    match step {
+      :push(event) => run.push(edit queue, event)
+      :drain(max_events) => run.drain(edit queue, max_events)
+    }
+
+    var loaded = copy queue
+    loaded.discard_stale()
+    after = peek(loaded, words)
+    expect not after.any(e => e.action is :key_up(_) | :button_up(_, _) | :touch_up(_, _))
+    expect down_after(run.delivered + after) == queue.down().list()
+  }
+}
