@@ -5,8 +5,6 @@
   ticket only names those that wait whole. It's kept, so a player who holds W as the level appears
   can walk, and `is_down` stays true until the release. But a held trigger fires once. To be rid of
   those presses too, call `cancel_all` first.
-- Should the waiting `up` of a press that was delivered before the loading screen become a cancel?
-  Rule 1 keeps it from being discarded, and it stays an `up`, so it can still complete that click.
 
 ## Rules that must always hold
 1. No key, button or finger sticks: once I let go, a press that was delivered gets its release,
@@ -36,6 +34,8 @@
 15. For a given number of things down at once, discarding takes time at most in step with the ring.
 16. Once a press is lost for lack of room, no other press gets in until a drain has told me, or I've
     thrown stale input away. Releases still always get in.
+17. No `up` that was waiting when I discarded reaches my application as an `up`, and still nothing
+    sticks.
 
 ## Other rules
 - A summary goes to the next drain, even if events from before those refusals are still queued.

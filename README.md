@@ -108,10 +108,13 @@ release, repeat or finger's movement is `not_down`, and with nothing down it cha
 counting merged ones as one. Their room is free at once. The next drain adds them up in
 `batch.refused.discarded`, which isn't part of `total()` or the scroll sums.
 
-Only two things stay, unchanged: the release of a press that you've been given, so that nothing
-sticks, and the press of something that's still down. To be rid of those presses too, call
-`cancel_all` first. Discarding changes none of the answers below, so you can draw the cursor at
-`pointer_position()`.
+Only two things stay: the release of a press that you've been given, so that nothing sticks, and the
+press of something that's still down. To be rid of those presses too, call `cancel_all` first.
+Discarding changes none of the answers below, so you can draw the cursor at `pointer_position()`.
+
+**Each `up` that stays becomes a cancel,** with the same time, modifiers, position and place in the
+order, so a drag that was aborted during loading isn't completed. That happens even if nothing is
+thrown away, and doesn't count as discarded. A release that you push afterward is delivered as it is.
 
 ## Asking what's down, and where
 

@@ -232,7 +232,8 @@ pub fn Queue.cancel_all(edit self, time: u32, modifiers: u8 = 0) -> ignorable Si
 }
 
 // Throws away the input that's waiting, as after a loading screen, and returns how many events that
-// was. It only keeps the release of a delivered press, and the press of something still down.
+// was. It only keeps the press of something still down, and the release of a delivered press, which
+// becomes a cancel.
 pub fn Queue.discard_stale(edit self) -> ignorable Size {
   claim never allocates
   claim never panics except [refusals.record_discarded]  // Its count overflows after 2^63 events.

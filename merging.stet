@@ -2,7 +2,7 @@
 
 import ./events { Event }
 import ./terms {
-  Target, View, clicks_in, is_all_motion, is_merge, keeps_order, scrolled, stands_for,
+  Target, View, abandoned, clicks_in, is_all_motion, is_merge, keeps_order, scrolled, stands_for,
   without_stale, pressed_by, released_by,
 }
 
@@ -128,7 +128,7 @@ proof fn order_of_both(a: [Event], all_a: [Event], b: [Event], all_b: [Event]) {
 }
 
 pub proof fn stale_keeps_order(events: [Event]) {
-  claim keeps_order(without_stale(events), events)
+  claim keeps_order(without_stale(events), events.map(event => abandoned(event)))
 
   if events.last() is some(last) {
     earlier = events[..events.size - 1]
@@ -137,7 +137,7 @@ pub proof fn stale_keeps_order(events: [Event]) {
     if released_by(last) is some(input)
         and kept.find_where(event => pressed_by(event) == input) is some(at) {
       order_without(kept, at)
-      order_in_turn(kept.without(at), kept, earlier)
+      order_in_turn(kept.without(at), kept, earlier.map(event => abandoned(event)))
     }
   }
 }

@@ -5,7 +5,7 @@
 //     amount    x and y, only in a scroll
 
 import ./events { Amount, Event, Input, Point }
-import ./terms { is_merge, mover, pressed_by, released_by, words_for }
+import ./terms { abandoned, is_merge, mover, pressed_by, released_by, words_for }
 
 pub const max_words = 3
 
@@ -121,6 +121,20 @@ pub inline fn Packed.released(self) -> Input? {
     :button_up(button, _) | :button_cancel(button, _) => :button(button)
     :touch_up(finger, _) | :touch_cancel(finger, _) => :finger(finger)
     else => none
+  }
+}
+
+// An `up` becomes the cancel of the same key, button or finger. Any other event stays as it is.
+pub inline fn Packed.up_to_cancel(self) -> Packed {
+  proved require @is_valid()
+  claim result.is_valid() and result.unpack() == abandoned(@unpack()) and result.size() == @size()
+
+  event = @unpack()
+  match event.action {
+    :key_up(key) => pack(Event { ..event, action: :key_cancel(key) })
+    :button_up(button, at) => pack(Event { ..event, action: :button_cancel(button, at) })
+    :touch_up(finger, at) => pack(Event { ..event, action: :touch_cancel(finger, at) })
+    else => self
   }
 }
 

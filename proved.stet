@@ -8,7 +8,7 @@ import ./merging {
   stale_keeps_order,
 }
 import ./terms {
-  Target, clicks_in, finger_in, is_click, keeps_order, needed_by, pointer_in, pressed_by,
+  Target, abandoned, clicks_in, finger_in, is_click, keeps_order, needed_by, pointer_in, pressed_by,
   released_by, scrolled, stands_for, without_stale,
 }
 
@@ -115,7 +115,7 @@ pub fn Session.discard(edit self) {
     strokes_of(@queue.waiting(), input) == loose_ends(strokes_of(before, input))
   }
 
-  claim keeps_order(@queue.waiting(), before)
+  claim keeps_order(@queue.waiting(), before.map(event => abandoned(event)))
 
   proof same_clicks_and_totals(@delivered + before, @admitted)
   @queue.discard_stale()
@@ -200,10 +200,11 @@ spec fn strokes_of(events: [Event], input: Input) -> [Event] {
 }
 
 // Those take turns, so only a release at their start or a press at their end lacks its other half.
+// Such a release is given as a cancel.
 spec fn loose_ends(strokes: [Event]) -> [Event] {
   first = strokes.first() else return []
   last = strokes[strokes.size - 1]
-  release = if released_by(first) is not none { [first] } else { [] }
+  release = if released_by(first) is not none { [abandoned(first)] } else { [] }
   if pressed_by(last) is not none { release + [last] } else { release }
 }
 

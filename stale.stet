@@ -1,7 +1,8 @@
 // Throws away the stale events in a ring.
 //
 // Everything is stale but half a click. A release stays if its press has been delivered, since its
-// key would stick without it. A press stays if it hasn't been released, since it's still down.
+// key would stick without it. It stays as a cancel, since what aborted its click may be among the
+// events that go. A press stays if it hasn't been released, since it's still down.
 
 import ./events { Input }
 import ./ring { Place, Ring }
@@ -40,7 +41,7 @@ pub fn discard(edit ring: Ring) -> Size {
       ring.remove(place)
       count += 2
     } else if event.pressed() is not none or event.released() is not none {
-      ring.push(event)
+      ring.push(event.up_to_cancel())
     } else {
       count += 1
     }

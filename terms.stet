@@ -135,19 +135,31 @@ pub spec fn keeps_order(kept: [Event], all: [Event]) -> Bool {
       and keeps_order(kept[..kept.size - 1], earlier))
 }
 
+// The same event, but as a cancel if it's an `up`.
+pub spec fn abandoned(event: Event) -> Event {
+  match event.action {
+    :key_up(key) => Event { ..event, action: :key_cancel(key) }
+    :button_up(button, at) => Event { ..event, action: :button_cancel(button, at) }
+    :touch_up(finger, at) => Event { ..event, action: :touch_cancel(finger, at) }
+    else => event
+  }
+}
+
 // What's left of the events once the stale ones are thrown away. A release goes with its press, if
-// that's among them, and only the other presses and releases stay.
+// that's among them. Only the other presses and releases stay, and those releases become cancels.
 pub spec fn without_stale(events: [Event]) -> [Event] {
   claim result.size <= events.size
   claim every event in result {
     pressed_by(event) is not none or released_by(event) is not none
   }
 
+  claim every event in result { abandoned(event) == event }
+
   last = events.last() else return []
   kept = without_stale(events[..events.size - 1])
   if pressed_by(last) is not none { return kept + [last] }
   input = released_by(last) else return kept
-  press = kept.find_where(event => pressed_by(event) == input) else return kept + [last]
+  press = kept.find_where(event => pressed_by(event) == input) else return kept + [abandoned(last)]
   kept.without(press)
 }
 

@@ -80,7 +80,7 @@ test "a delivered press still gets its own release, and not a later click's" {
   window.send([:key_up(1), :touch_cancel(1, at(5, 5)), :button_up(1, at(6, 6))])
   expect window.queue.discard_stale() == 2
   expect window.drain()
-    == [(4, :button_up(1, at(3, 3))), (6, :key_up(1)), (7, :touch_cancel(1, at(5, 5)))]
+    == [(4, :button_cancel(1, at(3, 3))), (6, :key_cancel(1)), (7, :touch_cancel(1, at(5, 5)))]
   expect window.batch.refused == Refusals { discarded: 2 }
 }
 

@@ -1,7 +1,7 @@
 // Compares the queue with a plain version, which keeps whole events in a list.
 
 import input_queue { Action, Amount, Batch, Event, Input, Outcome, Point, Queue, Refusals }
-import ./sessions { Step, Words, control, is_press, is_release, mover, session }
+import ./sessions { Step, Words, control, is_press, is_release, mover, session, up_to_cancel }
 
 type PlainQueue {
   bytes: Int,
@@ -156,7 +156,9 @@ fn PlainQueue.discard_stale(edit self) -> Int {
   if @events.is_empty() { return 0 }
   var kept = List<Event>()
   for at, event in @events {
-    if not @is_stale(at) { kept.push(event) }
+    if not @is_stale(at) {
+      kept.push(Event { ..event, action: up_to_cancel(event.action) })
+    }
   }
 
   count = @events.size - kept.size

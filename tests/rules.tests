@@ -268,7 +268,7 @@ test "discarding at any moment leaves no whole click, nothing stuck and nothing 
       if not is_press(press.action) { continue }
       own = before[at..].filter(e => control(e.action) == control(press.action))
       end = own.find_where(e => is_release(e.action)) else continue
-      expect not own[..end + 1].any(e => after.has(e))
+      expect not own[..end + 1].any(e => after.any(kept => kept.time == e.time))
     }
   }
 }

@@ -118,3 +118,12 @@ pub fn is_release(action: Action) -> Bool {
   action is :key_up(_) | :button_up(_, _) | :touch_up(_, _)
     or action is :key_cancel(_) | :button_cancel(_, _) | :touch_cancel(_, _)
 }
+
+pub fn up_to_cancel(action: Action) -> Action {
+  match action {
+    :key_up(id) => :key_cancel(id)
+    :button_up(id, at) => :button_cancel(id, at)
+    :touch_up(id, at) => :touch_cancel(id, at)
+    else => action
+  }
+}

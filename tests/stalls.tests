@@ -2,6 +2,7 @@
 
 import input_queue { Action, Amount, Batch, Event, Point, Queue }
 import random
+import ./sessions { up_to_cancel }
 
 fn at(x: Int, y: Int) -> Point { Point { x: i32(x), y: i32(y) } }
 
@@ -119,7 +120,7 @@ fn loading(overlap: Int, clicks: Int, discards: Bool) -> Bool {
   if not discards { return true }
   count = queue.discard_stale()
   queue.drain(edit batch)
-  halves = List.filled_by(overlap, n => stroke(n, false))
+  halves = List.filled_by(overlap, n => up_to_cancel(stroke(n, false)))
     + List.filled_by(overlap, n => stroke(clicks + n, true))
   count == 3 * clicks - 2 * overlap and batch.events().map(event => event.action) == halves
 }

@@ -32,7 +32,7 @@ fn take_events(max_events: Size) -> (List<Event>, Int) {
 }
 
 fn expect_whole_keystrokes(events: [Event], key: u16) {
-  own = events.filter(e => e.action is :key_down(k) | :key_up(k) and k == key)
+  own = events.filter(e => e.action is :key_down(k) | :key_up(k) | :key_cancel(k) and k == key)
   expect own.size % 2 == 0
   for i, event in own { expect (event.action is :key_down(_)) == (i % 2 == 0) }
 }
@@ -49,6 +49,7 @@ test "three keyboards push while the application drains" {
       (early, refused_early) = results[0]
       (late, refused_late) = take_events(4)
       expect early.size + late.size + refused_early + refused_late == 24
+      expect not (early + late).any(e => e.action is :key_cancel(_))
       for key in [u16(1), 2, 3] { expect_whole_keystrokes(early + late, key) }
     }
   })
