@@ -1,6 +1,6 @@
 import ./events { Action }
 
-// Counts the events that a queue has refused, and those that it was told to throw away.
+// Counts the events that a queue has refused, merged away, or was told to throw away.
 pub data Refusals {
   presses: Int = 0,  // Of keys, buttons and fingers.
   repeats: Int = 0,
@@ -15,6 +15,9 @@ pub data Refusals {
 
   // The events that `discard_stale` threw away. They aren't refusals, so only this counts them.
   discarded: Int = 0,
+
+  // The events lost to merging: one for each time that two became one. They aren't refusals either.
+  merged: Int = 0,
 }
 
 // The number of events that were refused.
