@@ -407,6 +407,9 @@ pub fn Batch.events(self) -> [Event] { @slots[..@size] }
 // The events that later drains will hand over, oldest first.
 internal spec fn Queue.waiting(self) -> [Event] { @backlog.ring.events }
 
+// The summary that a drain would hand over now.
+internal spec fn Queue.summary(self) -> Refusals { @refused }
+
 // What the event counts as, if it's pushed now.
 internal spec fn Queue.reading_of(self, event: Event) -> Event {
   if event.action is :key_down(key) and @is_down(:key(key)) {

@@ -2,14 +2,14 @@
 // file is only here for its proofs, and the package's users can't import it.
 
 import ./events { Event, Finger, Input, Point }
-import ./input_queue { Batch, Capacity, Queue }
+import ./input_queue { Batch, Capacity, Queue, Refusals }
 import ./merging {
   same_clicks_and_totals, stands_for_between, stands_for_in_turn, stands_for_itself,
   stale_keeps_order,
 }
 import ./terms {
-  Target, abandoned, clicks_in, finger_in, is_click, keeps_order, needed_by, pointer_in, pressed_by,
-  released_by, scrolled, stands_for, without_stale,
+  Target, abandoned, clicks_in, finger_in, is_click, keeps_order, missing_in, needed_by, pointer_in,
+  pressed_by, released_by, scrolled, stands_for, without_stale,
 }
 
 // A real queue, with a record of all that has gone in and come out.
@@ -19,6 +19,8 @@ pub type Session {
   tracked: ProofOnly<List<Event>> = proof_only([]),  // What was pushed, less refused presses.
   admitted: ProofOnly<List<Event>> = proof_only([]),
   delivered: ProofOnly<List<Event>> = proof_only([]),
+  cancels: ProofOnly<List<Event>> = proof_only([]),  // Those that `cancel_all` made.
+  summaries: ProofOnly<List<Refusals>> = proof_only([]),
 
   // Whether a press was lost for lack of room, with no drain since, and nothing discarded.
   has_gap: ProofOnly<Bool> = proof_only(false),
@@ -26,6 +28,9 @@ pub type Session {
   claim stands_for(@delivered + @queue.waiting(), @admitted)
   claim is_paired(clicks_in(@admitted))
   claim @queue.has_lost_press == @has_gap
+  // Each event has been delivered or reported, or is waiting to be.
+  claim @pushed.size + @cancels.size
+    == @delivered.size + @reported() + @queue.waiting().size + missing_in(@queue.summary())
   claim every input: Input {
     @queue.is_down(input) == leaves_down(clicks_in(@admitted), input)
   }
@@ -95,6 +100,7 @@ pub fn Session.lose_focus(edit self, time: u32, modifiers: u8) {
   }
 
   @admitted = proof_only(@admitted + cancels)
+  @cancels = proof_only(@cancels + cancels)
 }
 
 // The record of what was admitted starts again here, from what has been delivered and what stays.
@@ -138,6 +144,7 @@ pub fn Session.discard(edit self) {
 pub fn Session.drain(edit self, edit batch: Batch) {
   @queue.drain(edit batch)
   @delivered = proof_only(@delivered + batch.events())
+  @summaries = proof_only(@summaries + [batch.refused])
   @has_gap = proof_only(false)
 }
 
@@ -165,6 +172,10 @@ pub fn Session.catch_up(edit self, edit batch: Batch) {
   claim stands_for(@delivered, @admitted)
   claim every target: Target { scrolled(@delivered, target) == scrolled(@admitted, target) }
 
+  // Each event that didn't arrive was counted once in a summary.
+  claim @delivered.size + @reported() == @pushed.size + @cancels.size
+
+  @drain(edit batch)  // Even an empty queue may have something to report.
   while not @queue.is_empty() {
     decreases @queue.waiting().size
 
@@ -173,6 +184,9 @@ pub fn Session.catch_up(edit self, edit batch: Batch) {
 
   proof same_clicks_and_totals(@delivered, @admitted)
 }
+
+// The events that the summaries so far have said won't arrive.
+spec fn Session.reported(self) -> Int { @summaries.sum(summary => missing_in(summary)) }
 
 // Whether the last of the input's presses and releases is a press.
 spec fn leaves_down(events: [Event], input: Input) -> Bool {

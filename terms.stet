@@ -237,6 +237,12 @@ pub spec fn is_counted(event: Event, before: Refusals, after: Refusals) -> Bool 
     and after.discarded == before.discarded
 }
 
+// The events that a summary counts as refused, discarded or merged.
+pub spec fn missing_in(summary: Refusals) -> Int {
+  refused = summary.presses + summary.repeats + summary.releases + summary.moves + summary.scrolls
+  refused + summary.discarded + summary.merged
+}
+
 spec fn one_if(condition: Bool) -> Int {
   if condition { 1 } else { 0 }
 }

@@ -140,6 +140,29 @@ test "the summaries account for all that didn't arrive" (words: Words, seed: u32
   expect scrolled_down(run.delivered) + lost == scrolled_down(run.admitted + run.refused)
 }
 
+test "the events delivered, refused, discarded and merged add up to those pushed" (
+  words: Words,
+  seed: u32,
+  focus_lost: List<u8>,
+  loaded: List<u8>,
+) {
+  var queue = Queue.new(8 * words), run = Run {}, cancels = 0
+  for n, step in session(seed) {
+    match step {
+      :push(event) => run.push(edit queue, event)
+      :drain(max_events) => run.drain(edit queue, max_events)
+    }
+
+    number = u8.of(n) else continue
+    if focus_lost.has(number) { cancels += queue.cancel_all(number) }
+    if loaded.has(number) { queue.discard_stale() }
+  }
+
+  run.drain(edit queue, words)
+  missing = run.summaries.sum(summary => summary.total() + summary.discarded + summary.merged)
+  expect run.delivered.size + missing == run.admitted.size + run.refused.size + cancels
+}
+
 test "no flood of motion costs a keystroke" {
   // This is just enough for ten fingers to land, move and lift, a move, a scroll and a keystroke.
   var queue = Queue.new(10 * 48 + 16 + 24 + 16), run = Run {}
