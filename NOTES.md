@@ -13,8 +13,9 @@
 3. My scrolls land where I made them: between any two clicks, the delivered amounts add up exactly
    to the admitted ones that I didn't discard, for each position and each state of the modifiers.
 4. Events arrive in the order they happened, and none arrives twice.
-5. Nothing vanishes silently: each event is delivered, merged into a later one, or counted once in
-   the next drain's summary, as refused or as discarded.
+5. Nothing vanishes silently: each event is delivered, or counted once in the next drain's summary,
+   as refused, discarded or merged. So once I've drained the queue until it's empty, those add up
+   exactly to the events pushed, counting the cancels from cancelling all.
 6. Waving the mouse doesn't cost me a keystroke: nothing is refused for room that merging would free.
    "Merging" means merging as README.md describes it.
 7. Pushing, draining, cancelling, discarding and asking never allocate.

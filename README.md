@@ -144,6 +144,12 @@ again.
 bytes, so 170 of them fill 4 KB, and new presses are then refused. If your application doesn't care
 where it's scrolled, push every scroll at one position.
 
+**Merging loses a path.** A drawn curve becomes a line, and a drag away and back can look like a tap.
+`batch.refused.merged` counts the events lost to merging since the drain before: 1 for each time
+that two events became one, whatever the push returned. They aren't part of `total()`, and a discard
+leaves the count as it is. It goes to the next drain, so **it can come in an earlier batch than the
+events concerned.**
+
 ## Refusals
 
 `push` returns one of these, which you're free to ignore.

@@ -10,6 +10,7 @@
 import ./events { Event }
 import ./merging { merge_in_run, stands_for_between, stands_for_in_turn, stands_for_itself }
 import ./packing { Packed, max_words }
+import ./refusals
 import ./ring { Place, Ring }
 import ./run { Run }
 import ./stale
@@ -41,8 +42,9 @@ pub fn Backlog.new(capacity: Size) -> Backlog {
 
 pub fn Backlog.is_empty(self) -> Bool { @ring.used == 0 }
 
-// Adds an event, unless it needs room and would leave fewer than `keep_free` words.
-pub inline fn Backlog.add(edit self, event: Packed, keep_free: Int) -> Added {
+// Adds an event, unless it needs room and would leave fewer than `keep_free` words. Each time
+// that two events become one, it adds 1 to `merges`, which can happen whatever it returns.
+pub inline fn Backlog.add(edit self, event: Packed, keep_free: Int, edit merges: Int) -> Added {
   proved require event.is_valid() and 0 <= keep_free <= 2 * @ring.capacity()
   proved require @is_merged()
   claim @is_merged() and @ring.capacity() == (old @ring).capacity()
@@ -67,6 +69,9 @@ pub inline fn Backlog.add(edit self, event: Packed, keep_free: Int) -> Added {
     @ring.events == old @ring.events + [event.unpack()]
   }
 
+  claim @ring.events.size + merges
+    == old @ring.events.size + old merges + if result is :no_room { 0 } else { 1 }
+
   spec before = @ring.events
   if not @is_merging {
     if @fits(event, keep_free) {
@@ -74,12 +79,13 @@ pub inline fn Backlog.add(edit self, event: Packed, keep_free: Int) -> Added {
       return :queued
     }
 
-    @start_merging()
+    @start_merging(edit merges)
   }
 
   spec middle = @ring.events
   spec start = @run_start()
   added = @add_or_merge(event, keep_free, proof_only(0))
+  if added is :merged { refusals.record_merge(edit merges) }
   proof if added is not :no_room {
     stands_for_between(
       middle[..start],
@@ -139,10 +145,11 @@ pub fn Backlog.discard_stale(edit self) -> Size {
 }
 
 // Takes each event from the front and adds it at the back, where it fits in the room that it left.
-fn Backlog.start_merging(edit self) {
+fn Backlog.start_merging(edit self, edit merges: Int) {
   proved require not @is_merging
   claim @is_merging and @is_merged() and stands_for(@ring.events, old @ring.events)
   claim @ring.used <= old @ring.used and @ring.capacity() == (old @ring).capacity()
+  claim @ring.events.size + merges == old @ring.events.size + old merges
 
   spec before = @ring
   spec var left = @ring.events.size
@@ -157,6 +164,7 @@ fn Backlog.start_merging(edit self) {
 
     // No two of their movements could still be merged.
     invariant @is_tidy_from(left)
+    invariant @ring.events.size + merges == before.events.size + old merges
     decreases unvisited
 
     spec was = @ring.events
@@ -168,6 +176,7 @@ fn Backlog.start_merging(edit self) {
     spec start = @run_start()
     added = @add_or_merge(event, keep_free: 0, from: proof_only(left))
     prove added is not :no_room  // So no event is lost.
+    if added is :merged { refusals.record_merge(edit merges) }
     proof {
       run = popped[start..] + [event.unpack()]
       stands_for_between(popped[left..start], @ring.events[start..], run, popped[..left])
@@ -189,7 +198,10 @@ fn Backlog.add_or_merge(edit self, event: Packed, keep_free: Int, from: ProofOnl
   claim @run_start() >= (old self).run_start()
   claim @ring.events[..(old self).run_start()] == (old @ring.events)[..(old self).run_start()]
   claim if (old self).fits(event, keep_free) { result is not :no_room }
-  claim if result is :merged { event.is_motion() }
+  claim if result is :merged {
+    event.is_motion() and @ring.events.size == old @ring.events.size
+  }
+
   claim if result is :queued {
     @ring.used == old @ring.used + event.size() and (old self).fits(event, keep_free)
   } else {

@@ -84,7 +84,9 @@ pub fn Queue.is_empty(self) -> Bool {
 // Offers the queue an event. You can ignore the outcome, since the next batch counts any refusal.
 pub fn Queue.push(edit self, event: Event) -> ignorable Outcome {
   claim never allocates
-  claim never panics except [refusals.record]  // Its counts overflow after 2^63 refusals.
+
+  // The summary's counts overflow after 2^63 events.
+  claim never panics except [refusals.record, refusals.record_merge]
   claim terminates
 
   spec before = old self
@@ -151,10 +153,14 @@ pub fn Queue.push(edit self, event: Event) -> ignorable Outcome {
 
   // The summary counts each refusal once.
   claim if is_admitted {
-    @refused == before.refused
+    @refused == Refusals { ..before.refused, merged: @refused.merged }
   } else {
     is_counted(taken, before.refused, @refused)
   }
+
+  // It also counts each event that's lost to merging, whatever the outcome.
+  spec unmerged = before.waiting().size + if is_admitted { 1 } else { 0 }
+  claim @refused.merged == before.refused.merged + unmerged - @waiting().size
 
   proof stands_for_itself(@waiting())
 
@@ -168,7 +174,7 @@ pub fn Queue.push(edit self, event: Event) -> ignorable Outcome {
 }
 
 // Replaces the batch's contents with as many of the oldest events as it can hold, and with the
-// summary of all that was refused or discarded since the last drain.
+// summary of all that was refused, discarded or merged since the last drain.
 pub fn Queue.drain(edit self, edit batch: Batch) {
   claim never allocates
   claim never panics
@@ -341,7 +347,7 @@ inline fn Queue.press(edit self, control: Control, event: Packed) -> Outcome {
 
   if @held.has(control) { return :already_down }
   keep_free = @held.reserved + control.release_size()
-  if @has_lost_press or @backlog.add(event, keep_free) is :no_room {
+  if @has_lost_press or @backlog.add(event, keep_free, edit @refused.merged) is :no_room {
     @has_lost_press = true
     return :no_room
   }
@@ -356,6 +362,7 @@ fn Queue.release(edit self, control: Control, event: Packed) -> Outcome {
   proved require event.size() == control.release_size()
   claim result == if (old @held).has(control) { :queued } else { :not_down }
   claim @waiting() == (old self).waiting() + if result is :queued { [event.unpack()] } else { [] }
+  claim @refused == old @refused
 
   if not @held.remove(control) { return :not_down }
   @append(event)
@@ -364,7 +371,7 @@ fn Queue.release(edit self, control: Control, event: Packed) -> Outcome {
 inline fn Queue.append(edit self, event: Packed) -> Outcome {
   proved require event.is_valid()
 
-  match @backlog.add(event, keep_free: @held.reserved) {
+  match @backlog.add(event, keep_free: @held.reserved, merges: edit @refused.merged) {
     :queued => :queued
     :merged => :merged
     :no_room => :no_room

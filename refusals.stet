@@ -51,3 +51,7 @@ pub fn record_discarded(edit refusals: Refusals, count: Size) {
   refusals.discarded = refusals.discarded.checked_add(count)
     else panic("fewer than 2^63 events are discarded between two drains")
 }
+
+pub inline fn record_merge(edit merged: Int) {
+  merged = merged.checked_add(1) else panic("fewer than 2^63 events are merged between two drains")
+}

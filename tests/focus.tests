@@ -117,7 +117,7 @@ test "a finger is cancelled where its merged movements ended, each time it's pre
   window.send(moves[2..], :merged)
   expect window.queue.cancel_all(100) == 1
   expect window.drain(2) == [(1, :touch_down(1, at(0, 0))), (11, :touch_move(1, at(10, 0)))]
-  expect window.batch.refused == Refusals {}
+  expect window.batch.refused == Refusals { merged: 9 }
 
   window.send([:touch_down(1, at(50, 50)), :touch_move(1, at(51, 50))])
   window.send([:touch_move(1, at(52, 50))], :merged)
@@ -128,7 +128,7 @@ test "a finger is cancelled where its merged movements ended, each time it's pre
     (14, :touch_move(1, at(52, 50))),
     (101, :touch_cancel(1, at(52, 50))),
   ]
-  expect window.batch.refused == Refusals {}
+  expect window.batch.refused == Refusals { merged: 1 }
 }
 
 test "with nothing down, cancelling all doesn't keep movements apart" {

@@ -47,7 +47,7 @@ test "merged movements count as one, and emptying the queue ends merging" {
   expect window.queue.discard_stale() == 1
   window.send([:move(at(4, 4)), :move(at(5, 5))])
   expect window.drain() == [(4, :move(at(4, 4))), (5, :move(at(5, 5)))]
-  expect window.batch.refused == Refusals { discarded: 1 }
+  expect window.batch.refused == Refusals { discarded: 1, merged: 2 }
 }
 
 test "a discarded scroll's amount goes with it" {
@@ -57,7 +57,7 @@ test "a discarded scroll's amount goes with it" {
   expect window.queue.discard_stale() == 1
   window.send([scroll(at(1, 1), 1)])
   expect window.drain() == [(4, scroll(at(1, 1), 1))]
-  expect window.batch.refused == Refusals { discarded: 1 }
+  expect window.batch.refused == Refusals { discarded: 1, merged: 2 }
 }
 
 test "a held key's repeats are discarded, and it goes on repeating" {
@@ -146,5 +146,5 @@ test "with nothing waiting, discarding doesn't even end merging" {
   window.send([:move(at(2, 2))])
   window.send([:move(at(3, 3))], :merged)
   expect window.drain() == [(4, :move(at(3, 3)))]
-  expect window.batch.refused == Refusals { scrolls: 1, scroll_y: 1 }
+  expect window.batch.refused == Refusals { scrolls: 1, scroll_y: 1, merged: 1 }
 }

@@ -10,6 +10,7 @@ type PlainQueue {
   is_merging: Bool = false,
   refused: List<Action> = [],
   discarded: Int = 0,
+  merged: Int = 0,
   takes_presses: Bool = true,
   history: List<(Action, Outcome)> = [],  // All that was ever pushed.
 }
@@ -42,6 +43,7 @@ fn PlainQueue.append(edit self, event: Event) {
     if combined(@events[at], event) is some(both) {
       _ = @events.remove(at)
       newest = both
+      @merged += 1
     }
   }
 
@@ -174,10 +176,11 @@ fn PlainQueue.drain(edit self, max_events: Size) -> (List<Event>, Refusals) {
   @events.remove_range(0, events.size)
   @takes_presses = true
   if @events.is_empty() { @is_merging = false }
-  (events, summary(replace(edit @refused, []), replace(edit @discarded, 0)))
+  refused = replace(edit @refused, [])
+  (events, summary(refused, replace(edit @discarded, 0), replace(edit @merged, 0)))
 }
 
-fn summary(refused: [Action], discarded: Int) -> Refusals {
+fn summary(refused: [Action], discarded: Int, merged: Int) -> Refusals {
   amounts = refused.filter_map(a => if a is :scroll(_, amount) { some(amount) } else { none })
   Refusals {
     presses: refused.count(is_press),
@@ -188,6 +191,7 @@ fn summary(refused: [Action], discarded: Int) -> Refusals {
     scroll_x: amounts.sum(amount => Int(amount.x)),
     scroll_y: amounts.sum(amount => Int(amount.y)),
     discarded,
+    merged,
   }
 }
 

@@ -24,7 +24,7 @@ test "each pane gets its own scroll" {
   actions.grow_by(10, scroll(-3, at(800, 100)))
   actions.extend([:button_down(1, at(100, 100)), :button_up(1, at(100, 100))])
   run = stall(4096, actions)
-  expect run.refused == Refusals {}
+  expect run.refused == Refusals { merged: 407 }
   expect run.delivered == [
     (100, scroll(300, at(100, 100))),
     (400, :move(at(800, 100))),
@@ -51,7 +51,7 @@ test "a scroll is never added to an older one than the newest" {
 test "movements don't keep two scrolls apart" {
   a = at(5, 5)
   run = stall(64, [scroll(1, a), :move(at(6, 6)), :move(a), scroll(2, a), :key_down(7), :key_up(7)])
-  expect run.refused == Refusals {}
+  expect run.refused == Refusals { merged: 2 }
   expect run.delivered == [(3, :move(a)), (4, scroll(3, a)), (5, :key_down(7)), (6, :key_up(7))]
 }
 
@@ -60,7 +60,7 @@ test "a scroll at another position needs its own room" {
   run = stall(48, [scroll(1, a), scroll(2, b), scroll(4, c), scroll(8, b)])
   expect run.outcomes == [:queued, :queued, :no_room, :merged]
   expect run.delivered == [(1, scroll(1, a)), (4, scroll(10, b))]
-  expect run.refused == Refusals { scrolls: 1, scroll_y: 4 }
+  expect run.refused == Refusals { scrolls: 1, scroll_y: 4, merged: 1 }
 }
 
 test "movements merge past scrolls at different positions" {
@@ -74,7 +74,7 @@ test "movements merge past scrolls at different positions" {
     :key_down(7),
     :key_up(7),
   ])
-  expect run.refused == Refusals {}
+  expect run.refused == Refusals { merged: 2 }
   expect run.delivered
     == [(2, scroll(1, a)), (4, scroll(1, b)), (5, :move(c)), (6, :key_down(7)), (7, :key_up(7))]
 }
@@ -84,7 +84,7 @@ test "a refused scroll doesn't keep two others apart, or take a release's room" 
   run = stall(64, [:button_down(1, a), scroll(1, a), scroll(2, b), scroll(4, a), :button_up(1, b)])
   expect run.outcomes == [:queued, :queued, :no_room, :merged, :queued]
   expect run.delivered == [(1, :button_down(1, a)), (4, scroll(5, a)), (5, :button_up(1, b))]
-  expect run.refused == Refusals { scrolls: 1, scroll_y: 2 }
+  expect run.refused == Refusals { scrolls: 1, scroll_y: 2, merged: 1 }
 }
 
 test "scrolls whose positions differ in any one bit stay apart" {
