@@ -28,6 +28,7 @@ pub type Session {
   claim stands_for(@delivered + @queue.waiting(), @admitted)
   claim is_paired(clicks_in(@admitted))
   claim @queue.has_lost_press == @has_gap
+  claim @queue.summary().presses >= if @has_gap { 1 } else { 0 }
   // Each event has been delivered or reported, or is waiting to be.
   claim @pushed.size + @cancels.size
     == @delivered.size + @reported() + @queue.waiting().size + missing_in(@queue.summary())
@@ -142,6 +143,9 @@ pub fn Session.discard(edit self) {
 }
 
 pub fn Session.drain(edit self, edit batch: Batch) {
+  // The drain that lets presses in again says that one was lost.
+  claim if old @has_gap { batch.refused.presses > 0 }
+
   @queue.drain(edit batch)
   @delivered = proof_only(@delivered + batch.events())
   @summaries = proof_only(@summaries + [batch.refused])
@@ -336,7 +340,8 @@ proof fn only_loose_ends_stay(seen: [Event], waiting: [Event], input: Input) {
         prove own.is_empty() and strokes_of([was[at]], input).is_empty()
       }
     } else {
-      prove strokes_of(without_stale(waiting), input) == strokes_of(was, input) + own
+      prove strokes_of(without_stale(waiting), input)
+        == strokes_of(was, input) + strokes_of([abandoned(last)], input)
       if released_by(last) == input {
         prove every event in strokes_of(was, input) { pressed_by(event) != input }
         prove strokes_of(earlier, input).is_empty()  // So a release that stays is the first.
