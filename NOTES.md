@@ -1,10 +1,7 @@
 # Notes
 
 ## Open questions
-- Should `discard_stale` throw away a waiting press whose key, button or finger is still down? The
-  ticket only names those that wait whole. It's kept, so a player who holds W as the level appears
-  can walk, and `is_down` stays true until the release. But a held trigger fires once. To be rid of
-  those presses too, call `cancel_all` first.
+None.
 
 ## Rules that must always hold
 1. No key, button or finger sticks: once I let go, a press that was delivered gets its release,

@@ -109,12 +109,20 @@ counting merged ones as one. Their room is free at once. The next drain adds the
 `batch.refused.discarded`, which isn't part of `total()` or the scroll sums.
 
 Only two things stay: the release of a press that you've been given, so that nothing sticks, and the
-press of something that's still down. To be rid of those presses too, call `cancel_all` first.
-Discarding changes none of the answers below, so you can draw the cursor at `pointer_position()`.
+press of something that's still down. Discarding changes none of the answers below, so you can draw
+the cursor at `pointer_position()`.
 
 **Each `up` that stays becomes a cancel,** with the same time, modifiers, position and place in the
 order, so a drag that was aborted during loading isn't completed. That happens even if nothing is
-thrown away, and doesn't count as discarded. A release that you push afterward is delivered as it is.
+thrown away, and doesn't count as discarded. A release that's pushed later is delivered as it came.
+
+Discarding has these limits:
+
+- A press that's still down stays even if it's half of a chord, so S can arrive without its Ctrl.
+- Calling `cancel_all` first gets rid of those presses, but also cancels keys that the user is
+  really holding. A repeat that's reported as `key_down` is then a new press.
+- A refused press stays refused. Discard now and then during a long load, to keep room free.
+- A finger that stays arrives where it was pressed. Ask `finger_position` where it is now.
 
 ## Asking what's down, and where
 
@@ -140,15 +148,19 @@ them don't matter, and the sum has the newer one's time. Otherwise it stays apar
 room, or is refused. It's never added to an older scroll, and two that stayed apart aren't tried
 again.
 
-**So scrolling while the mouse moves can fill the ring.** Each scroll at a new position takes 24
+Scrolls in opposite directions add up too, so a list that stops at its end may finish elsewhere than
+it would have. Movements never merge across a key's events, since a shortcut can act where the
+pointer is.
+
+**Scrolling while the mouse moves can fill the ring.** Each scroll at a new position takes 24
 bytes, so 170 of them fill 4 KB, and new presses are then refused. If your application doesn't care
 where it's scrolled, push every scroll at one position.
 
-**Merging loses a path.** A drawn curve becomes a line, and a drag away and back can look like a tap.
-`batch.refused.merged` counts the events lost to merging since the drain before: 1 for each time
-that two events became one, whatever the push returned. They aren't part of `total()`, and a discard
-leaves the count as it is. It goes to the next drain, so **it can come in an earlier batch than the
-events concerned.**
+**Merging loses a path.** A drawn curve becomes a line, and a drag away and back can look like a
+tap. `batch.refused.merged` counts the events lost to merging since the drain before: 1 for each
+time that two events became one, whatever the push returned. They aren't part of `total()`, and a
+discard leaves the count as it is. It goes to the next drain, so **it can come in an earlier batch
+than the events concerned.**
 
 ## Refusals
 
@@ -206,26 +218,34 @@ it was merged into.
 - **Losing focus leaves nothing stuck.** However full the queue is, `cancel_all` keeps what's waiting
   and adds exactly one cancel for each thing that was down, newest press first, with your time and
   modifiers. None of them is refused, and nothing is down afterward.
-- **Discarding leaves no whole click, tap or keystroke,** and no repeat, movement or scroll. It
-  keeps only the releases of presses that you've been given, and the presses of things that are
-  still down, unchanged and in order. Each event that goes is counted once, in the next drain's
-  `discarded` and in no other count. With nothing waiting, it changes nothing.
+- **Discarding leaves no whole click, tap or keystroke,** and no `up`, repeat, movement or scroll.
+  It keeps only the releases of presses that you've been given, and the presses of things that are
+  still down. They stay in order and unchanged, except that each `up` becomes its cancel. Each event
+  that goes is counted once, in the next drain's `discarded` and in no other count. With nothing
+  waiting, it changes nothing.
 - **What's down is what you'd have down** if you drained the queue now. `down()` lists each such
   thing once, oldest press first.
 - **Positions are as the table under "Asking" says,** whatever was merged, refused, drained or
   discarded, and `cancel_all` puts its cancels at them.
 - **Clicks land where they happened.** Each admitted click is delivered once, in order and
-  unchanged, except that a key's second press becomes a repeat. Between any two clicks, you get the
-  newest admitted movement of the pointer and of each finger, and the newest scroll's position.
+  unchanged, except that a key's second press becomes a repeat, and a discard makes an `up` a
+  cancel. Between any two clicks, you get the newest admitted movement of the pointer and of each
+  finger, and the newest scroll's position.
 - **Scrolls land where they were made.** Between any two clicks, and so over a session, the
   delivered scrolls add up exactly to the admitted ones, for each position and each state of the
   modifiers.
 - **Order is kept.** What's delivered is what was admitted, in that order and with only some motion
-  left out, apart from the amounts of merged scrolls.
+  left out, apart from the amounts of merged scrolls and the changes to clicks just given.
 - **A refusal has its reason.** `not_down` and `already_down` come exactly when the table under
   "Refusals" says, and `no_room` only if the event doesn't fit beside what's waiting and the room
-  reserved for releases. Each refusal is counted under its kind, in the next drain's summary and no
-  other.
+  reserved for releases, or is a press that's held up by a lost one. Each refusal is counted under
+  its kind, in the next drain's summary and no other.
+- **No press gets in behind a lost one.** Once a press is `no_room`, none is admitted until the next
+  drain, whose summary counts a refused press, or a discard that throws something away. Either of
+  those ends the hold-up.
+- **Nothing vanishes uncounted.** Once you've drained until the queue is empty, the events
+  delivered, refused, discarded and merged add up exactly to those pushed and the cancels from
+  `cancel_all`. Each event that a push merges away is counted in the next drain's `merged`.
 - **Movements are merged before anything is refused for room.** By then, the pointer and each finger
   have at most one waiting movement between any two clicks, and a movement that could replace one
   always fits. Those that remain still take room, so 4 KB holds 256 keystrokes with the mouse still,

@@ -1,5 +1,8 @@
 # Reviews
 
+The owner has settled questions 1 to 9 below. 1, 7 and 9 are fixed, and README.md gives the others
+as limits.
+
 ## 2027-01-07, at b6f0aa4: no bug found
 
 ### What I tried
