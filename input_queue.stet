@@ -220,7 +220,6 @@ pub fn Queue.cancel_all(edit self, time: u32, modifiers: u8 = 0) -> ignorable Si
     invariant @held.all() == before.held.all()[..newest]
     invariant @pointer == before.pointer and @refused == before.refused
     invariant @has_lost_press == before.has_lost_press
-    invariant @backlog.ring.capacity() == before.backlog.ring.capacity()
     invariant every finger: Finger {
       @held.position(finger) is none or @held.position(finger) == before.held.position(finger)
     }

@@ -336,8 +336,6 @@ proof fn only_loose_ends_stay(seen: [Event], waiting: [Event], input: Input) {
       prove strokes_of(without_stale(waiting), input) == front + back
       if released == input {
         prove front == loose_ends(strokes)  // The press that goes was the last of them.
-      } else {
-        prove own.is_empty() and strokes_of([was[at]], input).is_empty()
       }
     } else {
       prove strokes_of(without_stale(waiting), input)

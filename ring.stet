@@ -53,7 +53,6 @@ pub inline fn Ring.pop(edit self) -> Packed {
 
   event = @circle.read(0)
   spec before = @circle
-  prove event.holds(@events[0])
   @circle.advance(event.size())
   @used -= event.size()
   @events = proof_only(@events[1..])

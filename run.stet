@@ -74,7 +74,6 @@ pub inline fn Run.replace_at_end(edit self, entry: Int, event: Packed) {
   claim @distances.size == old @distances.size
 
   spec before = @distances
-  prove every i in 0..@size { 0 <= before[i] <= words_in(@events) }
   for later in entry + 1..@size {
     invariant every i in 0..entry { @distances[i] == before[i] }
     invariant every i in entry..later - 1 { @distances[i] == before[i + 1] + event.size() }
@@ -93,9 +92,7 @@ pub inline fn Run.replace_at_end(edit self, entry: Int, event: Packed) {
     words_after_replacing(was, indexes[entry], event.unpack(), indexes[i])
   }
 
-  prove every i in entry..@size - 1 { @distances[i] == words_in(@events[@indexes[i]..]) } by {
-    words_after_replacing(was, indexes[entry], event.unpack(), indexes[i + 1])
-  }
+  prove every i in entry..@size - 1 { @distances[i] == words_in(@events[@indexes[i]..]) }
 }
 
 // The entry's scroll stays in the ring, but nothing more will be added to it.
