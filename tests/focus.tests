@@ -1,9 +1,7 @@
 // A window loses focus, or its application asks what's down.
 
-import input_queue { Action, Amount, Point, Refusals }
-import ./windows { Window, at }
-
-fn scroll(point: Point) -> Action { :scroll(point, Amount { x: 0, y: 1 }) }
+import input_queue { Action, Refusals }
+import ./windows { Window, at, scroll }
 
 test "Alt-Tab during a drag leaves nothing down" {
   var window = Window.new(4096)
@@ -96,9 +94,9 @@ test "a cancel that's pushed is a release, and even a refused one places the poi
 
 test "scrolls and touches don't move the pointer, nor a second press its finger" {
   var window = Window.new(4096)
-  window.send([scroll(at(7, 7)), :touch_down(1, at(5, 5))])
+  window.send([scroll(at(7, 7), 1), :touch_down(1, at(5, 5))])
   expect window.queue.pointer_position() is none
-  window.send([:button_down(1, at(10, 10)), :button_down(2, at(20, 20)), scroll(at(0, 0))])
+  window.send([:button_down(1, at(10, 10)), :button_down(2, at(20, 20)), scroll(at(0, 0), 1)])
   window.send([:touch_down(1, at(6, 6))], :already_down)
   expect window.queue.cancel_all(100) == 3
   expect window.queue.pointer_position() == at(20, 20)
@@ -111,7 +109,7 @@ test "scrolls and touches don't move the pointer, nor a second press its finger"
 
 test "a finger is cancelled where its merged movements ended, each time it's pressed" {
   var window = Window.new(64)
-  moves = List.filled_by(10, n => Action.touch_move(1, at(i32(n + 1), 0)))
+  moves = List.filled_by(10, n => Action.touch_move(1, at(n + 1, 0)))
   window.send([:touch_down(1, at(0, 0))])
   window.send(moves[..2])
   window.send(moves[2..], :merged)
@@ -145,12 +143,12 @@ test "as many fingers can be down as the ring has room to cancel" {
   count = bytes / 16 - 1
   var window = Window.new(bytes)
   for n in 0..count {
-    window.send([:touch_down(u16(n), at(i32(n), 0))])
+    window.send([:touch_down(u16(n), at(n, 0))])
     _ = window.drain()
   }
 
   window.send([:touch_down(u16(count), at(0, 0))], :no_room)
   expect window.queue.cancel_all(100) == count
   expect window.drain().reversed()
-    == List.filled_by(count, n => (u32(100), Action.touch_cancel(u16(n), at(i32(n), 0))))
+    == List.filled_by(count, n => (u32(100), Action.touch_cancel(u16(n), at(n, 0))))
 }

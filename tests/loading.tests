@@ -1,9 +1,7 @@
 // A game throws away the input that came while it was loading.
 
-import input_queue { Action, Amount, Point, Refusals }
-import ./windows { Window, at }
-
-fn scroll(point: Point, y: i32) -> Action { :scroll(point, Amount { x: 0, y }) }
+import input_queue { Refusals }
+import ./windows { Window, at, scroll }
 
 test "stale input is thrown away and counted once, and the pointer stays where it was" {
   var window = Window.new(4096)

@@ -1,20 +1,17 @@
 // A press is refused for room, so the presses after it might act on the wrong thing.
 
-import input_queue { Action, Amount, Refusals }
-import ./windows { Window, at }
+import input_queue { Refusals }
+import ./windows { Window, at, scroll }
 
 test "Delete is refused if the click that chose its file was" {
   var window = Window.new(4096)
-  scrolls = List.filled_by(170, n => {
-    Action.scroll(at(i32(n + 1), i32(n + 1)), Amount { x: 0, y: 1 })
-  })
-
+  scrolls = List.filled_by(170, n => scroll(at(n + 1, n + 1), 1))
   window.send(scrolls)
   window.send([:button_down(1, at(9, 9))], :no_room)
   window.send([:button_up(1, at(9, 9))], :not_down)
   window.send([:key_down(111)], :no_room)
   window.send([:key_up(111)], :not_down)
-  expect window.drain(200).map(event => event.1) == scrolls
+  expect window.drain_actions(200) == scrolls
   expect window.batch.refused == Refusals { presses: 2, releases: 2 }
   expect window.batch.refused.total() == 4
   window.send([:key_down(111)])
@@ -75,6 +72,6 @@ test "no other refusal holds up a press" {
   window.send([:button_down(1, at(1, 1))])
   window.send([:button_down(1, at(1, 1))], :already_down)
   window.send([:key_up(1)], :not_down)
-  window.send([:scroll(at(1, 1), Amount { x: 0, y: 1 })], :no_room)
+  window.send([scroll(at(1, 1), 1)], :no_room)
   window.send([:key_down(1)])
 }

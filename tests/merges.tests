@@ -1,15 +1,13 @@
 // The summary says how many events were lost to merging.
 
-import input_queue { Action, Amount, Refusals }
-import ./windows { Window, at }
+import input_queue { Action, Refusals }
+import ./windows { Window, at, scroll }
 
-fn moves(count: Size) -> List<Action> {
-  List.filled_by(count, n => Action.move(at(i32(n + 1), i32(n + 1))))
-}
+fn moves(count: Size) -> List<Action> { List.filled_by(count, n => Action.move(at(n + 1, n + 1))) }
 
 test "a drag that merging makes into a tap is reported, and only once" {
   var window = Window.new(4096)
-  drag = List.filled_by(300, n => Action.touch_move(1, at(i32(150 - (149 - n).abs()), 0)))
+  drag = List.filled_by(300, n => Action.touch_move(1, at(150 - (149 - n).abs(), 0)))
   window.send([:touch_down(1, at(0, 0))])
   window.send(drag[..254])
   window.send(drag[254..], :merged)
@@ -40,9 +38,8 @@ test "merges count though the push that caused them was refused" {
 
 test "a discard leaves the count of merges as it is" {
   var window = Window.new(48)
-  scroll = Action.scroll(at(1, 1), Amount { x: 0, y: 10 })
-  window.send([scroll, scroll])
-  window.send([scroll], :merged)
+  window.send([scroll(at(1, 1), 10), scroll(at(1, 1), 10)])
+  window.send([scroll(at(1, 1), 10)], :merged)
   expect window.queue.discard_stale() == 1
   expect window.drain().is_empty()
   expect window.batch.refused == Refusals { merged: 2, discarded: 1 }

@@ -1,10 +1,9 @@
 // Long stalls in large rings. test/linear_time.sh and test/limits.sh count the work that they take.
 
-import input_queue { Action, Amount, Batch, Event, Point, Queue }
+import input_queue { Action, Batch, Event, Point, Queue }
 import random
 import ./sessions { up_to_cancel }
-
-fn at(x: Int, y: Int) -> Point { Point { x: i32(x), y: i32(y) } }
+import ./windows { at, scroll }
 
 // The finger with this number moves, or the pointer if it's 0.
 fn movement(mover: Int, to: Point) -> Action {
@@ -21,10 +20,9 @@ fn rest(resting: Int, is_zooming: Bool, scrolls: Int) -> Bool {
   var expected = copy sent
   for i in 1..=scrolls {
     (x, modifiers) = if is_zooming { (5, u8(i % 2)) } else { (5 + i % 2, u8(0)) }
-    action = Action.scroll(at(x, 5), Amount { x: 0, y: 1 })
-    scroll = Event { time: u32(2 * i + 1), action, modifiers }
-    sent.extend([scroll, Event { time: u32(2 * i + 2), action: movement(1 - resting, at(i, 5)) }])
-    expected.push(scroll)
+    apart = Event { time: u32(2 * i + 1), action: scroll(at(x, 5), 1), modifiers }
+    sent.extend([apart, Event { time: u32(2 * i + 2), action: movement(1 - resting, at(i, 5)) }])
+    expected.push(apart)
   }
 
   expected.push(sent[sent.size - 1])
@@ -41,14 +39,13 @@ test "40,000 scrolls that stay apart fit in 1 MB, beside a finger or a pointer t
 // How the user scrolls. The last three make each scroll stay apart from the one before.
 type Scrolling = never_scrolls | in_place | while_moving | while_zooming | too_far
 
-fn scroll(how: Scrolling, n: Int) -> Event? {
-  amount = Amount { x: 0, y: 1 }
-  match how {
+fn Scrolling.event(self, n: Int) -> Event? {
+  match self {
     :never_scrolls => none
-    :in_place => Event { time: 0, action: :scroll(at(0, 0), amount) }
-    :while_moving => Event { time: 0, action: :scroll(at(n, 0), amount) }
-    :while_zooming => Event { time: 0, action: :scroll(at(0, 0), amount), modifiers: u8(n % 2) }
-    :too_far => Event { time: 0, action: :scroll(at(0, 0), Amount { x: 0, y: i32.max_value() }) }
+    :in_place => Event { time: 0, action: scroll(at(0, 0), 1) }
+    :while_moving => Event { time: 0, action: scroll(at(n, 0), 1) }
+    :while_zooming => Event { time: 0, action: scroll(at(0, 0), 1), modifiers: u8(n % 2) }
+    :too_far => Event { time: 0, action: scroll(at(0, 0), i32.max_value()) }
   }
 }
 
@@ -76,7 +73,7 @@ fn any_stall(seed: Int, spell: Int) -> Bool {
         }
       }
 
-      if scroll(how, n) is some(event) { events.push(event) }
+      if how.event(n) is some(event) { events.push(event) }
       for event in events {
         if queue.push(event).is_refused() { refused += 1 }
       }
