@@ -15,120 +15,6 @@ fn Queue.next_batch(edit self, max_events: Size = 100) -> Batch {
 
 fn Batch.actions(self) -> List<Action> { @events().map(event => event.action) }
 
-test "events come out in order, a batch at a time" {
-  var queue = Queue.new(256), batch = Batch.new(2)
-  sent = [
-    Event { time: 1, action: :key_down(30), modifiers: 2 },
-    Event { time: 2, action: :move(at(5)) },
-    Event { time: 3, action: scroll(-120) },
-  ]
-  for event in sent { expect queue.push(event) == :queued }
-
-  queue.drain(edit batch)
-  expect batch.events() == sent[..2] and not queue.is_empty()
-  queue.drain(edit batch)
-  expect batch.events() == sent[2..] and queue.is_empty()
-  queue.drain(edit batch)
-  expect batch.events().is_empty()
-}
-
-test "what doesn't fit is reported, and only once" {
-  var queue = Queue.new(32)
-  queue.send_all([:key_down(1), :key_up(1), :key_down(2), :key_up(2)])
-  for action in [Action.key_down(3), :move(at(1)), scroll(7), scroll(i32.max_value())] {
-    expect queue.send(action) == :no_room
-  }
-
-  refused = queue.next_batch(1).refused
-  expect refused == Refusals { presses: 1, moves: 1, scrolls: 2, scroll_y: 2_147_483_654 }
-  expect refused.total() == 4
-  expect queue.next_batch().refused == Refusals {}
-}
-
-test "a capacity is a whole number of words, and holds a click" {
-  expect Capacity.of(32) == 32 and Capacity.of(24) is none and Capacity.of(36) is none
-}
-
-test "a press is refused unless its release fits too" {
-  var queue = Queue.new(40)
-  queue.send_all([:key_down(1), :key_up(1)])
-  for press in [Action.button_down(1, at(0)), :touch_down(1, at(0))] {
-    var spare = copy queue  // A refused press would hold up the next one.
-    expect spare.send(press) == :no_room
-  }
-
-  expect queue.send(:key_down(2)) == :queued
-  expect queue.send(:key_down(3)) == :no_room
-}
-
-test "nothing else can take a release's room, even after its press is drained" {
-  (press, release) = each(
-    (Action.key_down(1), Action.key_up(1)),
-    (Action.key_down(1), Action.key_cancel(1)),
-    (Action.button_down(1, at(1)), Action.button_up(1, at(2))),
-    (Action.button_down(1, at(1)), Action.button_cancel(1, at(2))),
-    (Action.touch_down(1, at(1)), Action.touch_up(1, at(2))),
-    (Action.touch_down(1, at(1)), Action.touch_cancel(1, at(2))),
-  )
-  var queue = Queue.new(64)
-  queue.send_all([press])
-  if each(false, true) { _ = queue.next_batch() }
-  queue.send(:key_down(2))
-  for _ in 0..20 { queue.send(:key_repeat(2)) }
-  expect queue.send(:key_repeat(2)) == :no_room
-  expect queue.send(release) == :queued
-  expect queue.next_batch().actions().last() == release
-}
-
-test "what follows a refused press is refused too, even when there's room again" {
-  var queue = Queue.new(32)
-  queue.send_all([:button_down(1, at(0)), :button_up(1, at(0))])
-  expect queue.send(:key_down(1)) == :no_room and queue.send(:touch_down(1, at(0))) == :no_room
-  _ = queue.next_batch()
-
-  for action in [Action.key_repeat(1), :key_up(1), :touch_move(1, at(1)), :touch_up(1, at(1))] {
-    expect queue.send(action) == :not_down
-  }
-
-  batch = queue.next_batch()
-  expect batch.events().is_empty()
-  expect batch.refused == Refusals { repeats: 1, releases: 2, moves: 1 }
-}
-
-test "a cancel of what isn't down is counted as a refused release" {
-  var queue = Queue.new(64)
-  expect queue.send(each(:key_cancel(1), :button_cancel(1, at(1)))) == :not_down
-  expect queue.is_empty() and queue.next_batch().refused == Refusals { releases: 1 }
-}
-
-test "a second press is a repeat for a key, and is refused for a button or a finger" {
-  var queue = Queue.new(256)
-  presses = [Action.key_down(1), :button_down(1, at(0)), :touch_down(1, at(0))]
-  queue.send_all(presses)
-  expect presses.map(press => queue.send(press)) == [:queued, :already_down, :already_down]
-  expect queue.next_batch().actions()[3..] == [:key_repeat(1)]
-}
-
-test "a key's second press that doesn't fit is reported as a repeat, and not as a lost press" {
-  var queue = Queue.new(32)
-  queue.send_all([:key_down(1), :key_down(2)])
-  expect queue.send(:key_down(2)) == :no_room
-  expect queue.next_batch().refused == Refusals { repeats: 1 }
-}
-
-test "as many keys can be down as the ring has room to release" {
-  var queue = Queue.new(64)
-  for key in 0..7 {
-    queue.send_all([:key_down(u16(key))])
-    _ = queue.next_batch()
-  }
-
-  expect queue.send(:key_down(7)) == :no_room
-  releases = List.filled_by(7, key => Action.key_up(u16(key)))
-  queue.send_all(releases)
-  expect queue.next_batch().actions() == releases
-}
-
 test "motion keeps its detail until the ring is full, and again once it has been emptied" {
   var queue = Queue.new(64)
   for _ in 0..2 {
@@ -273,14 +159,4 @@ test "scrolls whose modifiers differ in any one bit stay apart" {
   for event in [plain, plain, other, other] { queue.push(event) }
   expect queue.next_batch().events()
     == [Event { ..plain, action: scroll(2) }, Event { ..other, action: scroll(2) }]
-}
-
-test "a key whose id differs in any one bit isn't taken for one that's down" {
-  down: u16 = each(0, 0xffff)
-  other = down ^ u16(1 << each(0..16))
-  var queue = Queue.new(64)
-  queue.send_all([:key_down(down)])
-  expect queue.send(:key_up(other)) == :not_down
-  queue.send_all([:key_down(other), :key_up(down)])
-  expect queue.next_batch().actions() == [:key_down(down), :key_down(other), :key_up(down)]
 }

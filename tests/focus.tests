@@ -17,7 +17,7 @@ test "Alt-Tab during a drag leaves nothing down" {
     (4, :key_down(56)),
     (5, :button_down(1, at(300, 300))),
   ]
-  expect window.batch.events().map(event => event.modifiers) == [0, 0, 0, 2, 2, 0, 0]
+  expect window.modifiers() == [0, 0, 0, 2, 2, 0, 0]
   expect window.batch.refused == Refusals {}
 }
 

@@ -38,3 +38,6 @@ pub fn Window.drain(edit self, max_events: Size = 100) -> List<(u32, Action)> {
 pub fn Window.drain_actions(edit self, max_events: Size = 100) -> List<Action> {
   @drain(max_events).map(event => event.1)
 }
+
+// The modifiers of each event in the last drain.
+pub fn Window.modifiers(self) -> List<u8> { @batch.events().map(event => event.modifiers) }
