@@ -1,6 +1,6 @@
 // A game throws away the input that came while it was loading.
 
-import input_queue { Refusals }
+import input_queue { Action, Refusals }
 import ./windows { Window, at, scroll }
 
 test "stale input is thrown away and counted once, and the pointer stays where it was" {
@@ -48,13 +48,14 @@ test "merged movements count as one, and emptying the queue ends merging" {
   expect window.batch.refused == Refusals { discarded: 1, merged: 2 }
 }
 
-test "a discarded scroll's amount goes with it" {
+test "a discarded scroll's amount goes with it, but its merges are still counted" {
   var window = Window.new(48)
   window.send([scroll(at(1, 1), 10), scroll(at(1, 1), 10)])
   window.send([scroll(at(1, 1), 10)], :merged)
   expect window.queue.discard_stale() == 1
-  window.send([scroll(at(1, 1), 1)])
-  expect window.drain() == [(4, scroll(at(1, 1), 1))]
+  later = each<List<Action>>([], [scroll(at(1, 1), 1)])
+  window.send(later)
+  expect window.drain() == later.map(action => (u32(4), action))
   expect window.batch.refused == Refusals { discarded: 1, merged: 2 }
 }
 

@@ -3,7 +3,7 @@
 import input_queue { Action, Batch, Event, Point, Queue }
 import random
 import ./sessions { up_to_cancel }
-import ./windows { at, scroll }
+import ./windows { Window, at, scroll }
 
 // The finger with this number moves, or the pointer if it's 0.
 fn movement(mover: Int, to: Point) -> Action {
@@ -34,6 +34,21 @@ fn rest(resting: Int, is_zooming: Bool, scrolls: Int) -> Bool {
 
 test "40,000 scrolls that stay apart fit in 1 MB, beside a finger or a pointer that rests" {
   expect rest(each(0, 1), each(true, false), 40_000)
+}
+
+// This would run out of time if each search passed all the scrolls again.
+test "a long stall of scrolls that stay apart takes time in proportion to its length" {
+  is_moving = each(false, true)
+  var window = Window.new(8 << 20)
+  window.send([:move(at(0, 0))])
+  for n in 0..300_000 {
+    window.push(scroll(at(0, 0), 1), modifiers: u8(n % 2))
+    if is_moving { window.push(:move(at(1, -1))) }
+  }
+
+  // Fill the ring, to start the merging if the scrolls haven't.
+  for _ in 0..100_000 { window.push(:move(at(2, -2))) }
+  expect window.drain(400_000).size == 300_001 and window.batch.refused.total() == 0
 }
 
 // How the user scrolls. The last three make each scroll stay apart from the one before.

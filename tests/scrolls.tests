@@ -1,4 +1,4 @@
-// Scrolls at different positions, which may be over different panes.
+// Which scrolls are added together, and which stay apart. Two positions may be in different panes.
 
 import input_queue { Action, Refusals }
 import ./windows { Window, at, scroll }
@@ -71,4 +71,63 @@ test "scrolls whose positions differ in any one bit stay apart" {
   var window = Window.new(48)
   window.admit([scroll(a, 1), scroll(a, 2), scroll(b, 4), scroll(b, 8)])
   expect window.drain() == [(2, scroll(a, 3)), (4, scroll(b, 12))]
+}
+
+test "scrolls whose sum would overflow stay apart" {
+  a = at(0, 0)
+  (big, small) = each((i32.max_value(), i32(1)), (i32.min_value(), i32(-1)))
+  var window = Window.new(48)
+  window.admit([scroll(a, big - small), scroll(a, small), scroll(a, small), scroll(a, small)])
+  expect window.drain_actions() == [scroll(a, big), scroll(a, 2 * small)]
+}
+
+test "a zoom isn't added to a plain scroll" {
+  var window = Window.new(48)
+  for n in 0..10 { window.push(scroll(at(0, 0), 1), modifiers: u8(n / 6)) }
+  expect window.drain() == [(6, scroll(at(0, 0), 6)), (10, scroll(at(0, 0), 4))]
+  expect window.modifiers() == [0, 1]
+}
+
+test "scrolls whose modifiers differ in any one bit stay apart" {
+  plain: u8 = each(0, 0xff)
+  other = plain ^ u8(1 << each(0..8))
+  var window = Window.new(48)
+  for modifiers in [plain, plain, other, other] { window.push(scroll(at(0, 0), 1), modifiers) }
+  expect window.drain() == [(2, scroll(at(0, 0), 2)), (4, scroll(at(0, 0), 2))]
+  expect window.modifiers() == [plain, other]
+}
+
+test "a scroll that has been drained isn't added to again" {
+  a = at(0, 0)
+  var window = Window.new(48)
+  window.admit([scroll(a, 1), scroll(a, 2), scroll(a, 3), :move(at(1, -1))])
+  expect window.drain_actions(1) == [scroll(a, 6)]
+  window.admit([scroll(a, 4), :move(at(2, -2))])
+  expect window.drain_actions() == [scroll(a, 4), :move(at(2, -2))]
+}
+
+// Two scrolls that can't be added up, since the second is a zoom or their sum would overflow.
+fn send_separate_scrolls(edit window: Window) -> List<Action> {
+  (y, modifiers) = each((i32(1), u8(1)), (i32.max_value(), u8(0)))
+  (first, second) = (scroll(at(0, 0), 1), scroll(at(0, 0), y))
+  window.send([first])
+  window.send([second], :queued, modifiers)
+  [first, second]
+}
+
+test "movements on both sides of scrolls that stay apart don't cost a keystroke" {
+  var window = Window.new(80)
+  window.send([:move(at(1, -1))])
+  scrolls = send_separate_scrolls(edit window)
+  window.admit([:move(at(2, -2)), :move(at(3, -3))])
+  window.send([:key_down(1)])
+  expect window.drain_actions() == scrolls + [:move(at(3, -3)), :key_down(1)]
+}
+
+test "the pointer keeps moving in a full ring, after scrolls that stay apart" {
+  var window = Window.new(64)
+  window.send([:move(at(1, -1))])
+  scrolls = send_separate_scrolls(edit window)
+  window.send([:move(at(2, -2))], :merged)
+  expect window.drain_actions() == scrolls + [:move(at(2, -2))]
 }
