@@ -104,6 +104,25 @@ test "a waiting up becomes a cancel even if nothing is thrown away, and a later 
   expect window.batch.refused == Refusals {}
 }
 
+test "an up that becomes a cancel keeps its time, position and modifiers" {
+  var window = Window.new(4096)
+  window.send([:button_down(2, at(1, 1))])
+  _ = window.drain()
+  window.send([:button_up(2, at(7, 8))], modifiers: 5)
+  expect window.queue.discard_stale() == 0
+  expect window.queue.discard_stale() == 0
+  expect window.drain() == [(2, :button_cancel(2, at(7, 8)))] and window.modifiers() == [5]
+  expect window.batch.refused == Refusals {}
+}
+
+test "a press that's still down stays, even if it's half of a chord" {
+  var window = Window.new(4096)
+  window.send([:key_down(29), :key_down(31), :key_up(29)])
+  expect window.queue.discard_stale() == 2
+  expect window.drain() == [(2, :key_down(31))]
+  expect window.batch.refused == Refusals { discarded: 2 }
+}
+
 test "what's still down keeps its newest press, and can be released" {
   var window = Window.new(4096)
   window.send([:key_down(1), :touch_down(1, at(1, 1)), :key_up(1), :key_down(1), :key_repeat(1)])

@@ -1,7 +1,7 @@
 // When merging starts and stops, which movements it keeps, and how the summary counts the rest.
 // scrolls.tests says which scrolls are added together.
 
-import input_queue { Action, Refusals }
+import input_queue { Action, Event, Refusals }
 import ./windows { Window, at, scroll }
 
 fn moves(count: Size) -> List<Action> { List.filled_by(count, n => Action.move(at(n + 1, n + 1))) }
@@ -82,6 +82,29 @@ test "fingers whose ids differ in any one bit are merged separately" {
 
   expect window.drain_actions()[2..]
     == [:touch_move(first, at(9, -9)), :touch_move(second, at(50, -50))]
+}
+
+test "merged movements have the newest one's modifiers and time, even if the time wraps around" {
+  var window = Window.new(32)
+  sent = [
+    Event { time: 4_294_967_294, action: :move(at(1, 1)), modifiers: 1 },
+    Event { time: 4_294_967_295, action: :move(at(2, 2)), modifiers: 2 },
+    Event { time: 0, action: :move(at(3, 3)), modifiers: 4 },
+  ]
+  expect sent.map(event => window.queue.push(event)) == [:queued, :queued, :merged]
+  expect window.drain() == [(0, :move(at(3, 3)))] and window.modifiers() == [4]
+  expect window.batch.refused == Refusals { merged: 2 }
+}
+
+test "a refused click doesn't keep movements apart" {
+  var window = Window.new(32)
+  window.send([:move(at(1, 1))])
+  window.send([:button_down(1, at(2, 2))], :no_room)
+  window.send([:button_up(1, at(2, 2))], :not_down)
+  window.send([:move(at(3, 3))], :merged)
+  expect window.drain() == [(4, :move(at(3, 3)))]
+  expect window.batch.refused == Refusals { presses: 1, releases: 1, merged: 1 }
+  expect window.batch.refused.total() == 2
 }
 
 test "a drag that merging makes into a tap is reported, and only once" {

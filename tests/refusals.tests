@@ -1,6 +1,6 @@
 // What's admitted and what's refused. lost_presses.tests has the presses that follow a lost one.
 
-import input_queue { Action, Capacity, Refusals }
+import input_queue { Action, Amount, Capacity, Refusals }
 import ./windows { Window, at, scroll }
 
 test "a capacity is a whole number of words, and holds a click" {
@@ -18,6 +18,17 @@ test "what doesn't fit is reported, and only once" {
   expect window.batch.refused.total() == 4
   _ = window.drain()
   expect window.batch.refused == Refusals {}
+}
+
+test "the summary adds up refused scrolls along each axis, whatever their positions" {
+  var window = Window.new(32)
+  typed = [Action.key_down(1), :key_up(1), :key_down(2), :key_up(2)]
+  window.send(typed)
+  window.send([:scroll(at(1, 1), Amount { x: 3, y: -4 })], :no_room)
+  window.send([:scroll(at(2, 2), Amount { x: -10, y: 1 })], :no_room)
+  expect window.drain_actions() == typed
+  expect window.batch.refused == Refusals { scrolls: 2, scroll_x: -7, scroll_y: -3 }
+  expect window.batch.refused.total() == 2
 }
 
 test "a press is refused unless its release fits too" {
@@ -85,6 +96,17 @@ test "a key's second press that doesn't fit is reported as a repeat, and not as 
   window.send([:key_down(2)], :no_room)
   _ = window.drain()
   expect window.batch.refused == Refusals { repeats: 1 }
+}
+
+test "a key whose press was refused is pressed anew each time that it repeats" {
+  var window = Window.new(32)
+  typed = [Action.key_down(1), :key_up(1), :key_down(2), :key_up(2)]
+  window.send(typed)
+  window.send([:key_down(3), :key_down(3)], :no_room)
+  expect window.drain_actions() == typed
+  expect window.batch.refused == Refusals { presses: 2 } and window.batch.refused.total() == 2
+  window.send([:key_down(3)])
+  expect window.drain() == [(7, :key_down(3))]
 }
 
 test "as many keys can be down as the ring has room to release" {

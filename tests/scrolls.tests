@@ -81,6 +81,24 @@ test "scrolls whose sum would overflow stay apart" {
   expect window.drain_actions() == [scroll(a, big), scroll(a, 2 * small)]
 }
 
+test "scrolls that overflowed stay apart, even if a scroll back makes their sum fit" {
+  a = at(1, 1)
+  var window = Window.new(48)
+  window.send([scroll(a, i32.max_value()), scroll(a, 1)])
+  window.send([scroll(a, -6)], :merged)
+  expect window.drain() == [(1, scroll(a, i32.max_value())), (3, scroll(a, -5))]
+  expect window.batch.refused == Refusals { merged: 1 }
+}
+
+test "scrolls that cancel out arrive as a scroll of zero" {
+  a = at(1, 1)
+  var window = Window.new(48)
+  window.send([scroll(a, 5), scroll(a, 5)])
+  window.send([scroll(a, -10)], :merged)
+  expect window.drain() == [(3, scroll(a, 0))]
+  expect window.batch.refused == Refusals { merged: 2 }
+}
+
 test "a zoom isn't added to a plain scroll" {
   var window = Window.new(48)
   for n in 0..10 { window.push(scroll(at(0, 0), 1), modifiers: u8(n / 6)) }
