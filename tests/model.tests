@@ -1,12 +1,12 @@
 // Compares the queue with a plain version, which keeps whole events in a list.
 
 import input_queue { Action, Amount, Batch, Event, Input, Outcome, Point, Queue, Refusals }
-import ./sessions { Step, Words, control, is_press, is_release, mover, session, up_to_cancel }
+import ./sessions { Step, Words, input_of, is_press, is_release, mover, session, up_to_cancel }
 
 type PlainQueue {
   bytes: Int,
   events: List<Event> = [],
-  release_bytes: Map<Input, Int> = Map(),  // For each control that's down, oldest press first.
+  release_bytes: Map<Input, Int> = Map(),  // For each input that's down, oldest press first.
   is_merging: Bool = false,
   refused: List<Action> = [],
   discarded: Int = 0,
@@ -54,7 +54,7 @@ fn PlainQueue.append(edit self, event: Event) {
 fn PlainQueue.try_adding(edit self, event: Event) -> Outcome {
   var next = copy self
   next.append(event)
-  if control(event.action) is some(name) {
+  if input_of(event.action) is some(name) {
     if is_press(event.action) { next.release_bytes[name] = bytes_of(event.action) }
     if is_release(event.action) { next.release_bytes.retain((other, _) => other != name) }
   }
@@ -93,7 +93,7 @@ fn PlainQueue.finger_position(self, finger: u16) -> Point? {
 }
 
 fn PlainQueue.offer(edit self, event: Event) -> Outcome {
-  if control(event.action) is some(name) {
+  if input_of(event.action) is some(name) {
     is_down = @release_bytes.has(name)
     if is_down and event.action is :key_down(key) {
       return @add(Event { ..event, action: :key_repeat(key) })
@@ -146,9 +146,9 @@ fn PlainQueue.cancel_all(edit self, time: u32, modifiers: u8) -> Int {
 fn PlainQueue.is_stale(self, at: Int) -> Bool {
   action = @events[at].action
   if is_press(action) {
-    @events[at + 1..].any(e => is_release(e.action) and control(e.action) == control(action))
+    @events[at + 1..].any(e => is_release(e.action) and input_of(e.action) == input_of(action))
   } else if is_release(action) {
-    @events[..at].any(e => is_press(e.action) and control(e.action) == control(action))
+    @events[..at].any(e => is_press(e.action) and input_of(e.action) == input_of(action))
   } else {
     true
   }
@@ -199,7 +199,8 @@ fn summary(refused: [Action], discarded: Int, merged: Int) -> Refusals {
 // those that stale input is discarded after.
 fn compare(words: Words, steps: [Step], focus_lost: [u8], loaded: [u8] = []) {
   var queue = Queue.new(8 * words), plain = PlainQueue { bytes: 8 * words }
-  inputs = Set.of(steps.filter_map(step => if step is :push(e) { control(e.action) } else { none }))
+  inputs =
+    Set.of(steps.filter_map(step => if step is :push(e) { input_of(e.action) } else { none }))
   for n, step in steps + [:drain(words)] {
     match step {
       :push(event) => expect queue.push(event) == plain.push(event)

@@ -32,7 +32,7 @@ pub fn session(seed: u32) -> List<Step> {
     } else {
       id = ids[rng.below(3)]
       is_motion = rng.below(100) < motion_percent
-      action = if is_motion { motion(edit rng, id, wheel_at) } else { button(edit rng, id) }
+      action = if is_motion { motion(edit rng, id, wheel_at) } else { click(edit rng, id) }
       modifiers = if rng.below(20) == 0 { rare_modifiers } else { usual_modifiers }
       steps.push(:push(Event { time: u32(time), action, modifiers }))
     }
@@ -63,7 +63,8 @@ fn motion(edit rng: Rng, id: u16, wheel_at: Point) -> Action {
   }
 }
 
-fn button(edit rng: Rng, id: u16) -> Action {
+// A press, a repeat or a release, of a key, a button or a finger.
+fn click(edit rng: Rng, id: u16) -> Action {
   at = point(edit rng)
   choices: List<Action> = [
     :key_down(id),
@@ -90,8 +91,11 @@ fn distance(edit rng: Rng) -> i32 {
   }
 }
 
+// The rest are the tests' own ways to classify an action. They share nothing with the queue or its
+// claims, so that one slip can't change both.
+
 // The key, button or finger that an action is about.
-pub fn control(action: Action) -> Input? {
+pub fn input_of(action: Action) -> Input? {
   match action {
     :key_down(key) | :key_repeat(key) | :key_up(key) | :key_cancel(key) => :key(key)
     :button_down(id, _) | :button_up(id, _) | :button_cancel(id, _) => :button(id)
