@@ -195,13 +195,12 @@ fn summary(refused: [Action], discarded: Int, merged: Int) -> Refusals {
   }
 }
 
-// `focus_lost` has the numbers of the steps that everything is cancelled after, and `loaded` of
-// those that stale input is discarded after.
-fn compare(words: Words, steps: [Step], focus_lost: [u8], loaded: [u8] = []) {
+// Plays the steps on both, and compares every answer after each one.
+fn compare(words: Words, steps: [Step]) {
   var queue = Queue.new(8 * words), plain = PlainQueue { bytes: 8 * words }
   inputs =
     Set.of(steps.filter_map(step => if step is :push(e) { input_of(e.action) } else { none }))
-  for n, step in steps + [:drain(words)] {
+  for step in steps + [:drain(words)] {
     match step {
       :push(event) => expect queue.push(event) == plain.push(event)
       :drain(max_events) => {
@@ -211,14 +210,9 @@ fn compare(words: Words, steps: [Step], focus_lost: [u8], loaded: [u8] = []) {
         expect batch.events() == events
         expect batch.refused == refused
       }
-    }
-
-    if u8.of(n) is some(number) and focus_lost.has(number) {
-      expect queue.cancel_all(number, ~number) == plain.cancel_all(number, ~number)
-    }
-
-    if u8.of(n) is some(number) and loaded.has(number) {
-      expect queue.discard_stale() == plain.discard_stale()
+      :cancel_all(time, modifiers) =>
+        expect queue.cancel_all(time, modifiers) == plain.cancel_all(time, modifiers)
+      :discard_stale => expect queue.discard_stale() == plain.discard_stale()
     }
 
     expect queue.is_empty() == plain.events.is_empty()
@@ -234,26 +228,17 @@ fn compare(words: Words, steps: [Step], focus_lost: [u8], loaded: [u8] = []) {
 }
 
 test "the queue agrees with the plain one over a long session" (words: Words, seed: u32) {
-  compare(words, session(seed), [])
+  compare(words, session(seed))
 }
 
-test "the queue agrees with the plain one when focus is lost" (
-  words: Words,
-  seed: u32,
-  focus_lost: List<u8>,
-) {
-  compare(words, session(seed), focus_lost)
+test "the queue agrees with the plain one when focus is lost" (words: Words, seed: u32) {
+  compare(words, session(seed, cancels: true))
 }
 
-test "the queue agrees with the plain one when stale input is discarded" (
-  words: Words,
-  seed: u32,
-  focus_lost: List<u8>,
-  loaded: List<u8>,
-) {
-  compare(words, session(seed), focus_lost, loaded)
+test "the queue agrees with the plain one when stale input is discarded" (words: Words, seed: u32) {
+  compare(words, session(seed, cancels: each(false, true), discards: true))
 }
 
 test "the queue agrees with the plain one on any events" (words: Words, events: List<Event>) {
-  compare(words, events.map(event => Step.push(event)), [])
+  compare(words, events.map(event => Step.push(event)))
 }

@@ -2,7 +2,9 @@
 // arrived. Unlike the plain version, these tests know nothing of when or how the queue merges.
 
 import input_queue { Action, Amount, Batch, Event, Input, Outcome, Point, Queue, Refusals }
-import ./sessions { Step, Words, input_of, is_press, is_release, mover, session }
+import ./sessions {
+  Step, Words, each_kind_of_session, input_of, is_press, is_release, mover, session,
+}
 import ./windows { Window, at, scroll }
 
 // A queue, with a record of all that has gone in and come out.
@@ -12,10 +14,11 @@ data History {
   refused: List<Event> = [],
   delivered: List<Event> = [],
   summaries: List<Refusals> = [],
+  cancels: Int = 0,  // How many `cancel_all` has made.
 }
 
 // What came of one step.
-type Answer = pushed(Push) | drained(Refusals)
+type Answer = pushed(Push) | drained(Refusals) | cancelled | discarded(Size)
 data Push { event: Event, outcome: Outcome, is_new_press: Bool }
 
 fn History.apply(edit self, step: Step) -> ignorable Answer {
@@ -35,6 +38,11 @@ fn History.apply(edit self, step: Step) -> ignorable Answer {
       @summaries.push(batch.refused)
       :drained(batch.refused)
     }
+    :cancel_all(time, modifiers) => {
+      @cancels += @queue.cancel_all(time, modifiers)
+      :cancelled
+    }
+    :discard_stale => :discarded(@queue.discard_stale())
   }
 }
 
@@ -58,7 +66,8 @@ fn release_of(press: Action) -> Action? {
   }
 }
 
-// Plays a session, after which the user lets go of everything and the application catches up.
+// Plays a session of pushes and drains, after which the user lets go of everything and the
+// application catches up.
 fn play_to_the_end(words: Words, seed: u32) -> History {
   var history = play(words, session(seed), (_, _) => {})
   pushed = history.admitted + history.refused
@@ -135,7 +144,7 @@ test "no press is admitted between a lost one and the drain that reports it" (
   seed: u32,
 ) {
   var has_lost_press = false
-  play(words, session(seed), (_, answer) => match answer {
+  play(words, each_kind_of_session(seed), (_, answer) => match answer {
     :pushed(push) => if push.is_new_press {
       if has_lost_press { expect push.outcome == :no_room }
       if push.outcome == :no_room { has_lost_press = true }
@@ -144,6 +153,8 @@ test "no press is admitted between a lost one and the drain that reports it" (
       if has_lost_press { expect summary.presses > 0 }
       has_lost_press = false
     }
+    :cancelled => {}
+    :discarded(count) => if count > 0 { has_lost_press = false }
   })
 }
 
@@ -162,20 +173,11 @@ test "the summaries account for all that didn't arrive" (words: Words, seed: u32
 test "the events delivered, refused, discarded and merged add up to those pushed" (
   words: Words,
   seed: u32,
-  focus_lost: List<u8>,
-  loaded: List<u8>,
 ) {
-  var history = History { queue: Queue.new(8 * words) }, cancels = 0
-  for n, step in session(seed) {
-    history.apply(step)
-    number = u8.of(n) else continue
-    if focus_lost.has(number) { cancels += history.queue.cancel_all(number) }
-    if loaded.has(number) { history.queue.discard_stale() }
-  }
-
-  history.apply(:drain(words))
+  history = play(words, each_kind_of_session(seed) + [:drain(words)], (_, _) => {})
   missing = history.summaries.sum(summary => summary.total() + summary.discarded + summary.merged)
-  expect history.delivered.size + missing == history.admitted.size + history.refused.size + cancels
+  expect history.delivered.size + missing
+    == history.admitted.size + history.refused.size + history.cancels
 }
 
 test "no flood of motion costs a keystroke" {
@@ -206,7 +208,7 @@ fn peek(queue: Queue, max_events: Size) -> List<Event> {
 }
 
 test "nothing is refused for room while two neighbors could merge" (words: Words, seed: u32) {
-  play(words, session(seed).map(with_small_amount), (history, answer) => {
+  play(words, each_kind_of_session(seed).map(with_small_amount), (history, answer) => {
     :pushed(push) = answer else return
     if push.outcome != :no_room { return }
     var newest = Map<Text, Event>()  // Each source's, since the last click.
@@ -242,7 +244,7 @@ test "what's down is what the application would have down if it drained now" (
   words: Words,
   seed: u32,
 ) {
-  play(words, session(seed), (history, _) => {
+  play(words, each_kind_of_session(seed), (history, _) => {
     expect history.queue.down().list() == down_after(history.delivered + peek(history.queue, words))
   })
 }
@@ -251,7 +253,7 @@ test "losing focus at any moment cancels each thing once, and leaves nothing stu
   words: Words,
   seed: u32,
 ) {
-  play(words, session(seed), (history, _) => {
+  play(words, each_kind_of_session(seed), (history, _) => {
     var unfocused = copy history.queue
     count = unfocused.cancel_all(1000)
     (before, after) = (peek(history.queue, words), peek(unfocused, words))
@@ -265,12 +267,18 @@ test "discarding at any moment leaves no whole click, nothing stuck and nothing 
   words: Words,
   seed: u32,
 ) {
-  play(words, session(seed), (history, _) => {
+  var unreported = 0  // The events that the session itself has discarded since its last drain.
+
+  // This tells events apart by their times, which the cancels of one `cancel_all` would share.
+  play(words, session(seed, discards: each(false, true)), (history, answer) => {
+    if answer is :discarded(count) { unreported += count }
+    if answer is :drained(_) { unreported = 0 }
+
     var loaded = copy history.queue, batch = Batch.new(words)
     count = loaded.discard_stale()
     loaded.drain(edit batch)
     (before, after) = (peek(history.queue, words), batch.events())
-    expect count == before.size - after.size and batch.refused.discarded == count
+    expect count == before.size - after.size and batch.refused.discarded == unreported + count
     expect loaded.down().list() == down_after(history.delivered + before)
     expect loaded.down().list() == down_after(history.delivered + after)
     for start, press in before {
@@ -283,7 +291,7 @@ test "discarding at any moment leaves no whole click, nothing stuck and nothing 
 }
 
 test "no up outlasts a discard at any moment, and nothing sticks" (words: Words, seed: u32) {
-  play(words, session(seed), (history, _) => {
+  play(words, each_kind_of_session(seed), (history, _) => {
     var loaded = copy history.queue
     loaded.discard_stale()
     after = peek(loaded, words)

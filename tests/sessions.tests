@@ -5,22 +5,30 @@
 import input_queue { Action, Amount, Event, Input, Point }
 import random { Rng }
 
-pub type Step = push(Event) | drain(Size)
+// One call that changes a queue.
+pub type Step =
+  | push(Event)
+  | drain(Size)          // The most events to take.
+  | cancel_all(u32, u8)  // The cancels' time and modifiers.
+  | discard_stale
 
 // A ring's size in words. These are small enough to be full much of the time.
 pub type Words = Int where 4 <= it <= 40
 
-// Each event's time is its position in the session, so a test can tell which one it was given.
-pub fn session(seed: u32) -> List<Step> {
+// Makes 300 pushes and drains. If asked, it also cancels all or discards after any of those. Each
+// step's time is its position in the session, so a test can tell which event it was given.
+pub fn session(seed: u32, cancels: Bool = false, discards: Bool = false) -> List<Step> {
   var rng = random.new(seed), steps = List<Step>()
   steps_per_drain = [3, 15, 80][rng.below(3)]
+  steps_per_cancel = [5, 30, 150][rng.below(3)]
+  steps_per_discard = [5, 30, 150][rng.below(3)]
   motion_percent = [30, 70, 95][rng.below(3)]
   ids = [[u16(0), 1, 2], similar_ids(edit rng), similar_ids(edit rng)][rng.below(3)]
   usual_modifiers = [u8(0), u8(rng.below(256))][rng.below(2)]
   rare_modifiers = usual_modifiers ^ u8(1 << rng.below(8))
   places = similar_points(edit rng)
   var wheel_at = places[0]
-  for time in 0..300 {
+  for _ in 0..300 {
     match rng.below(32) {
       0..=2 => wheel_at = places[rng.below(3)]
       3 => wheel_at = point(edit rng)
@@ -34,11 +42,22 @@ pub fn session(seed: u32) -> List<Step> {
       is_motion = rng.below(100) < motion_percent
       action = if is_motion { motion(edit rng, id, wheel_at) } else { click(edit rng, id) }
       modifiers = if rng.below(20) == 0 { rare_modifiers } else { usual_modifiers }
-      steps.push(:push(Event { time: u32(time), action, modifiers }))
+      steps.push(:push(Event { time: u32(steps.size), action, modifiers }))
     }
+
+    if cancels and rng.below(steps_per_cancel) == 0 {
+      steps.push(:cancel_all(u32(steps.size), u8(rng.below(256))))
+    }
+
+    if discards and rng.below(steps_per_discard) == 0 { steps.push(:discard_stale) }
   }
 
   steps
+}
+
+// Runs the test on a session with and without each of cancelling all and discarding.
+pub fn each_kind_of_session(seed: u32) -> List<Step> {
+  session(seed, cancels: each(false, true), discards: each(false, true))
 }
 
 // Any id, and two that differ from it in just one bit, which a wrong mask would take for the same.
