@@ -1,7 +1,8 @@
 // The keys, buttons and fingers that are down.
 
 import ./events { Button, Finger, Input, Key, Point }
-import ./touches { Touches, find_pressed }
+import ./press_order { find_pressed }
+import ./touches { Touches }
 
 // An `Input` as one number, which makes a long list of them ten times as fast to search.
 pub type Control { code: u32 }

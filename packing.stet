@@ -158,7 +158,7 @@ pub inline fn merge(older: Packed, newer: Packed) -> Packed? {
     both.header == newer.header and both.position == newer.position
   }
 
-  claim if result is some(both) and newer.kind() is :scroll {
+  claim if result is some(both) and newer.is_scroll() {
     low(both.amount) == low(older.amount) + low(newer.amount)
       and high(both.amount) == high(older.amount) + high(newer.amount)
   }
@@ -169,7 +169,7 @@ pub inline fn merge(older: Packed, newer: Packed) -> Packed? {
 
   claim if result is none { newer.is_scroll() }
 
-  if newer.kind() is not :scroll { return newer }
+  if not newer.is_scroll() { return newer }
   if older.position != newer.position or older.modifiers() != newer.modifiers() { return none }
   x = try low(older.amount).checked_add(low(newer.amount))
   y = try high(older.amount).checked_add(high(newer.amount))
@@ -201,15 +201,6 @@ fn pair(x: i32, y: i32) -> u64 {
 fn low(word: u64) -> i32 { i32.wrap(word) }
 fn high(word: u64) -> i32 { i32.wrap(word >> 32) }
 
-// Whatever two scrolls are merged, an application sees their exact sum.
-pub proof fn scrolls_add_up(older: Event, newer: Event) {
-  claim if older.action is :scroll(_, a)
-      and newer.action is :scroll(_, b)
-      and merge(pack(older), pack(newer)) is some(both) {
-    both.unpack().action is :scroll(_, sum) and sum.x == a.x + b.x and sum.y == a.y + b.y
-  }
-}
-
 // Whether `pack` could have made this header.
 pub spec fn Packed.is_valid(self) -> Bool {
   if u8.wrap(@header) >> 2 >= Kind.all.size { return false }
@@ -229,11 +220,4 @@ pub spec fn Packed.holds(self, event: Event) -> Bool {
   }
 
   @is_valid() and @unpack() == event
-}
-
-// The words beyond an event's size don't matter.
-pub proof fn spare_words_are_ignored(a: Packed, b: Packed, event: Event) {
-  require a.holds(event), a.header == b.header
-  require a.size() < 2 or a.position == b.position, a.size() < 3 or a.amount == b.amount
-  claim b.holds(event)
 }

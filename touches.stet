@@ -1,6 +1,7 @@
 // Where each finger that's down is.
 
 import ./events { Finger, Point }
+import ./press_order { find_pressed }
 
 // They're in the order of their presses. The ids have a list of their own, which is faster to
 // search.
@@ -70,17 +71,4 @@ pub fn Touches.remove(edit self, finger: Finger) {
   @size -= 1
   @fingers.copy_items(at + 1, at, @size - at)
   @points.copy_items(at + 1, at, @size - at)
-}
-
-// Searches a list that's in the order of its presses. Cancelling all always wants the newest, so
-// that's tried first, or it would take quadratic time.
-pub inline fn find_pressed<T: Equal>(pressed: [T], item: T) -> Int? {
-  claim if result is some(at) {
-    0 <= at < pressed.size and pressed[at] == item
-  } else {
-    not pressed.has(item)
-  }
-
-  if pressed.size > 0 and pressed[pressed.size - 1] == item { return pressed.size - 1 }
-  pressed.find(item)
 }
