@@ -35,13 +35,7 @@ pub inline fn Ring.push(edit self, event: Packed) {
   claim @events == old @events + [event.unpack()]
   claim @used == old @used + event.size() and @capacity() == (old self).capacity()
 
-  spec before = @circle
-  @circle.write(@used, event)
-  proof {
-    all_move(@circle, before, 0, @used, 0, 0, @events)
-    has_both(@circle, 0, @events, [event.unpack()])
-  }
-
+  write_after(edit @circle, @events, @used, event)
   @used += event.size()
   @events = proof_only(@events + [event.unpack()])
 }
@@ -83,40 +77,63 @@ pub fn Ring.remove(edit self, place: Place) {
   claim @used < old @used and @capacity() == (old self).capacity()
 
   size = @get(place).size()
-  spec earlier = @events[..place.index]
-  spec later = @events[place.index + 1..]
-  spec before = @circle
-  proof has_both(@circle, 0, earlier, @events[place.index..])
-  close_gap(edit @circle, place.offset, size, @used, proof_only(later))
-  proof all_move(@circle, before, 0, place.offset, 0, 0, earlier)
-
+  cut_out(edit @circle, @events, @used, place, size)
   @used -= size
-  @events = proof_only(earlier + later)
+  @events = proof_only(@events.without(place.index))
 }
 
-// Removes an event, closes the gap, and puts one of the same size at the end.
+// Removes an event, closes the gap, and puts one of the same size at the end. It's faster than
+// `remove` and then `push`, since it doesn't read the old event's size, or change `used`.
 pub inline fn Ring.replace_at_end(edit self, place: Place, event: Packed) {
   proved require @has_place(place)
   proved require event.is_valid() and event.size() == words_for(@events[place.index])
   claim @events == (old @events).without(place.index) + [event.unpack()]
   claim @used == old @used and @capacity() == (old self).capacity()
 
-  offset = place.offset
-  spec index = place.index
-  spec earlier = @events[..index]
-  spec later = @events[index + 1..]
-  spec before = @circle
-  proof has_both(@circle, 0, earlier, @events[index..])
-  close_gap(edit @circle, offset, event.size(), @used, proof_only(later))
-  proof all_move(@circle, before, 0, offset, 0, 0, earlier)
-  spec closed = @circle
-  @circle.write(@used - event.size(), event)
-  proof {
-    all_move(@circle, closed, 0, @used - event.size(), 0, 0, earlier + later)
-    has_both(@circle, 0, earlier + later, [event.unpack()])
-  }
+  spec rest = @events.without(place.index)
+  cut_out(edit @circle, @events, @used, place, event.size())
+  write_after(edit @circle, proof_only(rest), @used - event.size(), event)
+  @events = proof_only(rest + [event.unpack()])
+}
 
-  @events = proof_only(earlier + later + [event.unpack()])
+// Writes an event after the circle's `events`, which reach to the offset `end`.
+inline fn write_after(
+  edit circle: Circle,
+  events: ProofOnly<List<Event>>,
+  end: Int,
+  event: Packed,
+) {
+  proved require circle.has_all(0, events) and end == words_in(events)
+  proved require event.is_valid() and event.size() <= circle.capacity - end
+  claim circle.capacity == old circle.capacity and circle.has_all(0, events + [event.unpack()])
+
+  spec before = circle
+  circle.write(end, event)
+  proof {
+    all_move(circle, before, 0, end, 0, 0, events)
+    has_both(circle, 0, events, [event.unpack()])
+  }
+}
+
+// Takes one event, of this size, out of the circle's `events`, which reach to the offset `end`.
+inline fn cut_out(
+  edit circle: Circle,
+  events: ProofOnly<List<Event>>,
+  end: Int,
+  place: Place,
+  size: Int,
+) {
+  proved require circle.has_all(0, events) and end == words_in(events) and end <= circle.capacity
+  proved require 0 <= place.index < events.size and place.offset == words_in(events[..place.index])
+  proved require size == words_for(events[place.index])
+  claim circle.capacity == old circle.capacity and circle.has_all(0, events.without(place.index))
+
+  spec earlier = events[..place.index]
+  spec later = events[place.index + 1..]
+  spec before = circle
+  proof has_both(circle, 0, earlier, events[place.index..])
+  close_gap(edit circle, place.offset, size, end, proof_only(later))
+  proof all_move(circle, before, 0, place.offset, 0, 0, earlier)
 }
 
 // Moves down the `later` events, which lie between a gap and the offset `end`.
