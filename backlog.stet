@@ -9,6 +9,7 @@
 
 import ./events { Event }
 import ./merging { merge_in_run, stands_for_between, stands_for_in_turn, stands_for_itself }
+import ./outcomes { Outcome }
 import ./packing { Packed, max_words }
 import ./refusals
 import ./ring { Place, Ring }
@@ -29,8 +30,6 @@ pub type Backlog {
   claim @run.distances.size == @ring.capacity() / 2
   claim @is_merging or @run.events.is_empty()
 
-pub type Added = queued | merged | no_room
-
 // The capacity is in words, as are all the sizes here.
 pub fn Backlog.new(capacity: Size) -> Backlog {
   require capacity >= max_words
@@ -44,9 +43,10 @@ pub fn Backlog.is_empty(self) -> Bool { @ring.used == 0 }
 
 // Adds an event, unless it needs room and would leave fewer than `keep_free` words. Each time
 // that two events become one, it adds 1 to `merges`, which can happen whatever it returns.
-pub inline fn Backlog.add(edit self, event: Packed, keep_free: Int, edit merges: Int) -> Added {
+pub inline fn Backlog.add(edit self, event: Packed, keep_free: Int, edit merges: Int) -> Outcome {
   proved require event.is_valid() and 0 <= keep_free <= 2 * @ring.capacity()
   proved require @is_merged()
+  claim result is :queued | :merged | :no_room
   claim @is_merged() and @ring.capacity() == (old @ring).capacity()
   claim if result is :no_room {
     not @fits(event, keep_free) and is_thinned(@ring.events + [event.unpack()])
@@ -190,9 +190,10 @@ fn Backlog.start_merging(edit self, edit merges: Int) {
 }
 
 // Only the events from the one at `from` on have been merged so far.
-fn Backlog.add_or_merge(edit self, event: Packed, keep_free: Int, from: ProofOnly<Int>) -> Added {
+fn Backlog.add_or_merge(edit self, event: Packed, keep_free: Int, from: ProofOnly<Int>) -> Outcome {
   proved require @is_merging and event.is_valid() and 0 <= keep_free <= 2 * @ring.capacity()
   proved require @is_tidy_from(from)
+  claim result is :queued | :merged | :no_room
   claim @is_merging and @is_tidy_from(from) and @ring.capacity() == (old @ring).capacity()
   claim if result is :no_room { is_thinned(@ring.events[from..] + [event.unpack()]) }
   claim @run_start() >= (old self).run_start()

@@ -10,6 +10,7 @@ import ./backlog { Backlog }
 import ./events
 import ./held { Control, Held }
 import ./merging { stands_for_itself }
+import ./outcomes
 import ./packing { Packed, pack }
 import ./refusals
 import ./terms {
@@ -25,6 +26,7 @@ pub type Key = events.Key
 pub type Button = events.Button
 pub type Finger = events.Finger
 pub type Input = events.Input
+pub type Outcome = outcomes.Outcome
 pub type Refusals = refusals.Refusals
 
 const word_bytes = 8
@@ -32,16 +34,6 @@ const word_bytes = 8
 // A ring's size in bytes. A key's event takes 8, a scroll 24, and any other 16. The smallest ring
 // holds one click.
 pub type Capacity = Size where it >= 32 and it % word_bytes == 0
-
-// What became of an event that was pushed.
-pub type Outcome =
-  | queued
-  | merged        // It's queued, as one event with an earlier movement or scroll.
-  | no_room       // It doesn't fit, or it's a press that follows one that didn't.
-  | not_down      // A release, a repeat or a finger's movement, whose press the queue didn't admit.
-  | already_down  // A second press of a button or a finger, with no release between.
-
-pub fn Outcome.is_refused(self) -> Bool { self is :no_room | :not_down | :already_down }
 
 pub type Queue {
   backlog: Backlog,
@@ -370,11 +362,7 @@ fn Queue.release(edit self, control: Control, event: Packed) -> Outcome {
 inline fn Queue.append(edit self, event: Packed) -> Outcome {
   proved require event.is_valid()
 
-  match @backlog.add(event, keep_free: @held.reserved, merges: edit @refused.merged) {
-    :queued => :queued
-    :merged => :merged
-    :no_room => :no_room
-  }
+  @backlog.add(event, keep_free: @held.reserved, merges: edit @refused.merged)
 }
 
 // Goes through what's down. It borrows from its queue.
