@@ -11,11 +11,11 @@ import ./events { Event }
 import ./merging { merge_in_run, stands_for_between, stands_for_in_turn, stands_for_itself }
 import ./outcomes { Outcome }
 import ./packing { Packed, max_words }
-import ./refusals
+import ./refusals { Refusals }
 import ./ring { Place, Ring }
 import ./run { Run }
 import ./stale
-import ./terms { is_thinned, mover, stands_for, without_stale, words_in }
+import ./terms { adds_just, is_thinned, mover, stands_for, without_stale, words_in }
 import ./thinning {
   has_twin, is_tidy, tidy_after_drain, tidy_after_merge, tidy_after_push, tidy_without_motion,
 }
@@ -42,8 +42,13 @@ pub fn Backlog.new(capacity: Size) -> Backlog {
 pub fn Backlog.is_empty(self) -> Bool { @ring.used == 0 }
 
 // Adds an event, unless it needs room and would leave fewer than `keep_free` words. Each time
-// that two events become one, it adds 1 to `merges`, which can happen whatever it returns.
-pub inline fn Backlog.add(edit self, event: Packed, keep_free: Int, edit merges: Int) -> Outcome {
+// that two events become one, it counts that in the summary, which can happen whatever it returns.
+pub inline fn Backlog.add(
+  edit self,
+  event: Packed,
+  keep_free: Int,
+  edit summary: Refusals,
+) -> Outcome {
   proved require event.is_valid() and 0 <= keep_free <= 2 * @ring.capacity()
   proved require @is_merged()
   claim result is :queued | :merged | :no_room
@@ -69,8 +74,8 @@ pub inline fn Backlog.add(edit self, event: Packed, keep_free: Int, edit merges:
     @ring.events == old @ring.events + [event.unpack()]
   }
 
-  claim @ring.events.size + merges
-    == old @ring.events.size + old merges + if result is :no_room { 0 } else { 1 }
+  spec unmerged = old @ring.events.size + if result is :no_room { 0 } else { 1 }
+  claim adds_just(old summary, summary, refused: none, merged: unmerged - @ring.events.size)
 
   spec before = @ring.events
   if not @is_merging {
@@ -79,13 +84,13 @@ pub inline fn Backlog.add(edit self, event: Packed, keep_free: Int, edit merges:
       return :queued
     }
 
-    @start_merging(edit merges)
+    @start_merging(edit summary)
   }
 
   spec middle = @ring.events
   spec start = @run_start()
   added = @add_or_merge(event, keep_free, proof_only(0))
-  if added is :merged { refusals.record_merge(edit merges) }
+  if added is :merged { refusals.record_merged(edit summary) }
   proof if added is not :no_room {
     stands_for_between(
       middle[..start],
@@ -145,11 +150,11 @@ pub fn Backlog.discard_stale(edit self) -> Size {
 }
 
 // Takes each event from the front and adds it at the back, where it fits in the room that it left.
-fn Backlog.start_merging(edit self, edit merges: Int) {
+fn Backlog.start_merging(edit self, edit summary: Refusals) {
   proved require not @is_merging
   claim @is_merging and @is_merged() and stands_for(@ring.events, old @ring.events)
   claim @ring.used <= old @ring.used and @ring.capacity() == (old @ring).capacity()
-  claim @ring.events.size + merges == old @ring.events.size + old merges
+  claim adds_just(old summary, summary, none, old @ring.events.size - @ring.events.size)
 
   spec before = @ring
   spec var left = @ring.events.size
@@ -164,7 +169,7 @@ fn Backlog.start_merging(edit self, edit merges: Int) {
 
     // No two of their movements could still be merged.
     invariant @is_tidy_from(left)
-    invariant @ring.events.size + merges == before.events.size + old merges
+    invariant adds_just(old summary, summary, none, before.events.size - @ring.events.size)
     decreases unvisited
 
     spec was = @ring.events
@@ -176,7 +181,7 @@ fn Backlog.start_merging(edit self, edit merges: Int) {
     spec start = @run_start()
     added = @add_or_merge(event, keep_free: 0, from: proof_only(left))
     prove added is not :no_room  // So no event is lost.
-    if added is :merged { refusals.record_merge(edit merges) }
+    if added is :merged { refusals.record_merged(edit summary) }
     proof {
       run = popped[start..] + [event.unpack()]
       stands_for_between(popped[left..start], @ring.events[start..], run, popped[..left])

@@ -14,7 +14,7 @@ import ./outcomes
 import ./packing { Packed, pack }
 import ./refusals
 import ./terms {
-  finger_in, is_click, is_counted, is_thinned, needed_by, pointer_in, pressed_by, released_by,
+  adds_just, finger_in, is_click, is_thinned, needed_by, pointer_in, pressed_by, released_by,
   stands_for, without_stale, words_for, words_in,
 }
 
@@ -78,7 +78,7 @@ pub fn Queue.push(edit self, event: Event) -> ignorable Outcome {
   claim never allocates
 
   // The summary's counts overflow after 2^63 events.
-  claim never panics except [refusals.record, refusals.record_merge]
+  claim never panics except [refusals.record_refused, refusals.record_merged]
   claim terminates
 
   spec before = old self
@@ -143,16 +143,14 @@ pub fn Queue.push(edit self, event: Event) -> ignorable Outcome {
     == before.held.reserved + if is_admitted { newly_owed * words_for(event) } else { 0 }
   claim @backlog.ring.capacity() == before.backlog.ring.capacity()
 
-  // The summary counts each refusal once.
-  claim if is_admitted {
-    @refused == Refusals { ..before.refused, merged: @refused.merged }
-  } else {
-    is_counted(taken, before.refused, @refused)
-  }
-
-  // It also counts each event that's lost to merging, whatever the outcome.
+  // The summary counts the event if it's refused, and each one that's lost to merging.
   spec unmerged = before.waiting().size + if is_admitted { 1 } else { 0 }
-  claim @refused.merged == before.refused.merged + unmerged - @waiting().size
+  claim adds_just(
+    before.refused,
+    @refused,
+    if is_admitted { none } else { taken },
+    unmerged - @waiting().size,
+  )
 
   proof stands_for_itself(@waiting())
 
@@ -161,7 +159,7 @@ pub fn Queue.push(edit self, event: Event) -> ignorable Outcome {
   if action is :key_down(key) and @held.has(Control.key(key)) { action = :key_repeat(key) }
 
   outcome = @admit(Event { ..event, action })
-  if outcome.is_refused() { refusals.record(edit @refused, action) }
+  if outcome.is_refused() { refusals.record_refused(edit @refused, action) }
   outcome
 }
 
@@ -338,7 +336,7 @@ inline fn Queue.press(edit self, control: Control, event: Packed) -> Outcome {
 
   if @held.has(control) { return :already_down }
   keep_free = @held.reserved + control.release_size()
-  if @has_lost_press or @backlog.add(event, keep_free, edit @refused.merged) is :no_room {
+  if @has_lost_press or @backlog.add(event, keep_free, edit @refused) is :no_room {
     @has_lost_press = true
     return :no_room
   }
@@ -362,7 +360,7 @@ fn Queue.release(edit self, control: Control, event: Packed) -> Outcome {
 inline fn Queue.append(edit self, event: Packed) -> Outcome {
   proved require event.is_valid()
 
-  @backlog.add(event, keep_free: @held.reserved, merges: edit @refused.merged)
+  @backlog.add(event, keep_free: @held.reserved, summary: edit @refused)
 }
 
 // Goes through what's down. It borrows from its queue.

@@ -1,6 +1,6 @@
 import ./events { Action }
 
-// Counts the events that a queue has refused, merged away, or was told to throw away.
+// A summary, which counts the events that a queue has refused, merged away or discarded.
 pub data Refusals {
   presses: Int = 0,  // Of keys, buttons and fingers.
   repeats: Int = 0,
@@ -28,30 +28,31 @@ pub fn Refusals.total(self) -> Int {
   Int.of(total) else panic("there are fewer than 2^63 refusals between two drains")
 }
 
-pub fn record(edit refusals: Refusals, action: Action) {
+pub fn record_refused(edit summary: Refusals, action: Action) {
   match action {
-    :key_down(_) | :button_down(_, _) | :touch_down(_, _) => refusals.presses += 1
-    :key_repeat(_) => refusals.repeats += 1
+    :key_down(_) | :button_down(_, _) | :touch_down(_, _) => summary.presses += 1
+    :key_repeat(_) => summary.repeats += 1
     :key_up(_)
       | :key_cancel(_)
       | :button_up(_, _)
       | :button_cancel(_, _)
       | :touch_up(_, _)
-      | :touch_cancel(_, _) => refusals.releases += 1
-    :move(_) | :touch_move(_, _) => refusals.moves += 1
+      | :touch_cancel(_, _) => summary.releases += 1
+    :move(_) | :touch_move(_, _) => summary.moves += 1
     :scroll(_, amount) => {
-      refusals.scrolls += 1
-      refusals.scroll_x += amount.x
-      refusals.scroll_y += amount.y
+      summary.scrolls += 1
+      summary.scroll_x += amount.x
+      summary.scroll_y += amount.y
     }
   }
 }
 
-pub fn record_discarded(edit refusals: Refusals, count: Size) {
-  refusals.discarded = refusals.discarded.checked_add(count)
+pub fn record_discarded(edit summary: Refusals, count: Size) {
+  summary.discarded = summary.discarded.checked_add(count)
     else panic("fewer than 2^63 events are discarded between two drains")
 }
 
-pub inline fn record_merge(edit merged: Int) {
-  merged = merged.checked_add(1) else panic("fewer than 2^63 events are merged between two drains")
+pub inline fn record_merged(edit summary: Refusals) {
+  summary.merged =
+    summary.merged.checked_add(1) else panic("fewer than 2^63 events are merged between two drains")
 }

@@ -224,8 +224,11 @@ pub spec fn without_amount(event: Event) -> Event {
   Event { ..event, action: :scroll(at, Amount { x: 0, y: 0 }) }
 }
 
-// Whether `after` is the summary `before`, with just this event added to it.
-pub spec fn is_counted(event: Event, before: Refusals, after: Refusals) -> Bool {
+// Whether `after` is the summary `before`, with just these added: the refused event, if there is
+// one, and a number of events that were merged away.
+pub spec fn adds_just(before: Refusals, after: Refusals, refused: Event?, merged: Int) -> Bool {
+  if after.merged != before.merged + merged { return false }
+  event = refused else return after == Refusals { ..before, merged: after.merged }
   amount = amount_of(event)
   after.presses == before.presses + one_if(pressed_by(event) is not none)
     and after.repeats == before.repeats + one_if(event.action is :key_repeat(_))
