@@ -8,16 +8,18 @@
 // lies after those, so each is moved at most once for each mover, however long one of them rests.
 
 import ./events { Event }
-import ./merging { merge_in_run, stands_for_between, stands_for_in_turn, stands_for_itself }
+import ./lemmas/merges { merge_in_run, stands_for_between, stands_for_in_turn, stands_for_itself }
+import ./lemmas/thinning {
+  tidy_after_drain, tidy_after_merge, tidy_after_push, tidy_without_motion,
+}
 import ./outcomes { Outcome }
 import ./packing { Packed, max_words }
 import ./refusals { Refusals }
 import ./ring { Place, Ring }
 import ./run { Run }
 import ./stale
-import ./terms { adds_just, is_thinned, mover, stands_for, without_stale, words_in }
-import ./thinning {
-  has_twin, is_tidy, tidy_after_drain, tidy_after_merge, tidy_after_push, tidy_without_motion,
+import ./terms {
+  adds_just, has_twin, is_thinned, is_tidy, mover, stands_for, without_stale, words_in,
 }
 
 pub type Backlog {

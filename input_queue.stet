@@ -9,7 +9,7 @@ must terminate
 import ./backlog { Backlog }
 import ./events
 import ./held { Control, Held }
-import ./merging { stands_for_itself }
+import ./lemmas/merges { stands_for_itself }
 import ./outcomes
 import ./packing { Packed, pack }
 import ./refusals

@@ -1,15 +1,18 @@
 // The promises of SPEC.md, for any pushes, drains, discards and losses of focus in any order. This
-// file is only here for its proofs, and the package's users can't import it.
+// file is only here for its proofs, and the package's users can't import it. terms.stet defines the
+// terms that its claims use, and lemmas/ has the steps of their proofs.
 
-import ./events { Event, Finger, Input, Point }
+import ./events { Event, Finger, Input }
 import ./input_queue { Batch, Capacity, Queue, Refusals }
-import ./merging {
+import ./lemmas/cancelling { all_released }
+import ./lemmas/discarding { only_loose_ends_stay, stale_keeps_order, stays_paired }
+import ./lemmas/merges {
   same_clicks_and_totals, stands_for_between, stands_for_in_turn, stands_for_itself,
-  stale_keeps_order,
 }
 import ./terms {
-  Target, abandoned, clicks_in, finger_in, is_click, keeps_order, missing_in, needed_by, pointer_in,
-  pressed_by, released_by, scrolled, stands_for, without_stale,
+  Target, abandoned, clicks_in, is_click, is_paired, keeps_order, last_pointer, last_touch,
+  leaves_down, loose_ends, missing_in, pressed_by, presses_in, released_by, scrolled, stands_for,
+  strokes_of,
 }
 
 // A real queue, with a record of all that has gone in and come out.
@@ -191,168 +194,3 @@ pub fn Session.catch_up(edit self, edit batch: Batch) {
 
 // The events that the summaries so far have said won't arrive.
 spec fn Session.reported(self) -> Int { @summaries.sum(summary => missing_in(summary)) }
-
-// Whether the last of the input's presses and releases is a press.
-spec fn leaves_down(events: [Event], input: Input) -> Bool {
-  last = events.last() else return false
-  if pressed_by(last) == input { return true }
-  released_by(last) != input and leaves_down(events[..events.size - 1], input)
-}
-
-// Whether only what's up is pressed, and only what's down is repeated or released.
-spec fn is_paired(clicks: [Event]) -> Bool {
-  last = clicks.last() else return true
-  earlier = clicks[..clicks.size - 1]
-  if pressed_by(last) is some(input) and leaves_down(earlier, input) { return false }
-  if needed_by(last) is some(input) and not leaves_down(earlier, input) { return false }
-  is_paired(earlier)
-}
-
-spec fn presses_in(events: [Event]) -> [Event] {
-  events.filter(event => pressed_by(event) is not none)
-}
-
-// The presses and releases of one key, button or finger.
-spec fn strokes_of(events: [Event], input: Input) -> [Event] {
-  events.filter(event => pressed_by(event) == input or released_by(event) == input)
-}
-
-// Those take turns, so only a release at their start or a press at their end lacks its other half.
-// Such a release is given as a cancel.
-spec fn loose_ends(strokes: [Event]) -> [Event] {
-  first = strokes.first() else return []
-  last = strokes[strokes.size - 1]
-  release = if released_by(first) is not none { [abandoned(first)] } else { [] }
-  if pressed_by(last) is not none { release + [last] } else { release }
-}
-
-spec fn is_about(event: Event, input: Input) -> Bool {
-  pressed_by(event) == input or needed_by(event) == input
-}
-
-// Whether each press is the last event about its key, button or finger.
-spec fn has_no_whole_click(events: [Event]) -> Bool {
-  every j in 0..events.size {
-    every i in 0..j {
-      if pressed_by(events[i]) is some(input) { not is_about(events[j], input) }
-    }
-  }
-}
-
-spec fn last_pointer(events: [Event]) -> Point? {
-  last = events.last() else return none
-  pointer_in(last) else last_pointer(events[..events.size - 1])
-}
-
-spec fn last_touch(events: [Event], finger: Finger) -> Point? {
-  last = events.last() else return none
-  finger_in(last, finger) else last_touch(events[..events.size - 1], finger)
-}
-
-// The releases are of some different things that are down, from the last of those to the first.
-proof fn all_released(clicks: [Event], releases: [Event], down: [Input]) {
-  require is_paired(clicks), releases.size == down.size
-  require every input in down { leaves_down(clicks, input) }
-  require every j in 0..down.size {
-    every i in 0..j { down[i] != down[j] }
-  }
-
-  require every i in 0..down.size { released_by(releases[i]) == down[down.size - 1 - i] }
-  claim is_paired(clicks + releases)
-  claim every input: Input {
-    leaves_down(clicks + releases, input) == (leaves_down(clicks, input) and not down.has(input))
-  }
-
-  if down.size > 0 {
-    all_released(clicks, releases[..releases.size - 1], down[1..])
-  }
-}
-
-// Throwing away stale events leaves the clicks paired, and the same things down.
-proof fn stays_paired(seen: [Event], waiting: [Event]) {
-  require is_paired(seen + clicks_in(waiting))
-
-  spec kept = without_stale(waiting)
-  claim is_paired(seen + kept) and has_no_whole_click(kept)
-  claim every input: Input {
-    leaves_down(seen + kept, input) == leaves_down(seen + clicks_in(waiting), input)
-  }
-
-  if waiting.last() is some(last) {
-    earlier = waiting[..waiting.size - 1]
-    stays_paired(seen, earlier)
-    was = without_stale(earlier)
-    prove clicks_in(waiting) == clicks_in(earlier) + if is_click(last) { [last] } else { [] }
-    if pressed_by(last) is some(input) { still_down(seen, was, input) }
-    if released_by(last) is some(input)
-        and was.find_where(event => pressed_by(event) == input) is some(at) {
-      paired_without(seen + was[..at], was[at], was[at + 1..], input)
-      prove seen + kept == seen + was[..at] + was[at + 1..]
-    }
-  }
-}
-
-proof fn still_down(seen: [Event], kept: [Event], input: Input) {
-  require has_no_whole_click(kept)
-  claim every event in kept {
-    if pressed_by(event) == input { leaves_down(seen + kept, input) }
-  }
-
-  if kept.size > 0 { still_down(seen, kept[..kept.size - 1], input) }
-}
-
-// A press can be taken out if nothing after it is about the same input.
-proof fn paired_without(a: [Event], press: Event, b: [Event], input: Input) {
-  require is_paired(a + [press] + b), pressed_by(press) == input
-  require every event in b { not is_about(event, input) }
-  claim is_paired(a + b)
-  claim every other: Input {
-    leaves_down(a + b, other) == (other != input and leaves_down(a + [press] + b, other))
-  }
-
-  if b.size > 0 { paired_without(a, press, b[..b.size - 1], input) }
-}
-
-proof fn only_loose_ends_stay(seen: [Event], waiting: [Event], input: Input) {
-  require is_paired(seen + clicks_in(waiting))
-
-  spec strokes = strokes_of(waiting, input)
-  claim strokes_of(without_stale(waiting), input) == loose_ends(strokes)
-  claim if strokes.last() is some(newest) {
-    leaves_down(seen + clicks_in(waiting), input) == (pressed_by(newest) == input)
-  }
-
-  if waiting.last() is some(last) {
-    earlier = waiting[..waiting.size - 1]
-    prove clicks_in(waiting) == clicks_in(earlier) + if is_click(last) { [last] } else { [] }
-    only_loose_ends_stay(seen, earlier, input)
-    was = without_stale(earlier)
-    own = strokes_of([last], input)
-    prove strokes == strokes_of(earlier, input) + own
-    if released_by(last) is some(released)
-        and was.find_where(event => pressed_by(event) == released) is some(at) {
-      (front, back) = (strokes_of(was[..at], input), strokes_of(was[at + 1..], input))
-      strokes_around(was, at, input)
-      prove strokes_of(without_stale(waiting), input) == front + back
-      if released == input {
-        prove front == loose_ends(strokes)  // The press that goes was the last of them.
-      }
-    } else {
-      prove strokes_of(without_stale(waiting), input)
-        == strokes_of(was, input) + strokes_of([abandoned(last)], input)
-      if released_by(last) == input {
-        prove every event in strokes_of(was, input) { pressed_by(event) != input }
-        prove strokes_of(earlier, input).is_empty()  // So a release that stays is the first.
-      }
-    }
-  }
-}
-
-proof fn strokes_around(events: [Event], at: Int, input: Input) {
-  require 0 <= at < events.size
-
-  spec front = strokes_of(events[..at], input)
-  spec back = strokes_of(events[at + 1..], input)
-  claim strokes_of(events, input) == front + strokes_of([events[at]], input) + back
-  claim strokes_of(events.without(at), input) == front + back
-}

@@ -99,6 +99,18 @@ pub spec fn has_moved(events: [Event], who: Mover) -> Bool {
   mover(last) == who or (not is_click(last) and has_moved(events[..events.size - 1], who))
 }
 
+// Whether the events are thinned, and all the movements since the last click are in `open`.
+pub spec fn is_tidy(closed: [Event], open: [Event]) -> Bool {
+  opaque
+
+  is_thinned(closed + open) and every who: Mover { who is :wheel or not has_moved(closed, who) }
+}
+
+// Whether this is a movement that could be merged with one of the events.
+pub spec fn has_twin(events: [Event], event: Event) -> Bool {
+  is_movement(event) and any other in events { mover(other) == mover(event) }
+}
+
 // Whether `both` can stand for two motions of one mover. It's the newer one, but if they're scrolls
 // then they have the same position and modifiers, and it has the exact sum of their amounts.
 pub spec fn is_merge(older: Event, newer: Event, both: Event) -> Bool {
@@ -248,4 +260,50 @@ pub spec fn missing_in(summary: Refusals) -> Int {
 
 spec fn one_if(condition: Bool) -> Int {
   if condition { 1 } else { 0 }
+}
+
+// These are about the history of a session, for the promises in proved.stet.
+
+// Whether the last of the input's presses and releases is a press.
+pub spec fn leaves_down(events: [Event], input: Input) -> Bool {
+  last = events.last() else return false
+  if pressed_by(last) == input { return true }
+  released_by(last) != input and leaves_down(events[..events.size - 1], input)
+}
+
+// Whether only what's up is pressed, and only what's down is repeated or released.
+pub spec fn is_paired(clicks: [Event]) -> Bool {
+  last = clicks.last() else return true
+  earlier = clicks[..clicks.size - 1]
+  if pressed_by(last) is some(input) and leaves_down(earlier, input) { return false }
+  if needed_by(last) is some(input) and not leaves_down(earlier, input) { return false }
+  is_paired(earlier)
+}
+
+pub spec fn presses_in(events: [Event]) -> [Event] {
+  events.filter(event => pressed_by(event) is not none)
+}
+
+// The presses and releases of one key, button or finger.
+pub spec fn strokes_of(events: [Event], input: Input) -> [Event] {
+  events.filter(event => pressed_by(event) == input or released_by(event) == input)
+}
+
+// Those take turns, so only a release at their start or a press at their end lacks its other half.
+// Such a release is given as a cancel.
+pub spec fn loose_ends(strokes: [Event]) -> [Event] {
+  first = strokes.first() else return []
+  last = strokes[strokes.size - 1]
+  release = if released_by(first) is not none { [abandoned(first)] } else { [] }
+  if pressed_by(last) is not none { release + [last] } else { release }
+}
+
+pub spec fn last_pointer(events: [Event]) -> Point? {
+  last = events.last() else return none
+  pointer_in(last) else last_pointer(events[..events.size - 1])
+}
+
+pub spec fn last_touch(events: [Event], finger: Finger) -> Point? {
+  last = events.last() else return none
+  finger_in(last, finger) else last_touch(events[..events.size - 1], finger)
 }

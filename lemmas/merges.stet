@@ -1,10 +1,8 @@
 // Lemmas about `stands_for`, which let the proofs put single merges together.
 
-import ./events { Event }
-import ./terms {
-  Target, View, abandoned, clicks_in, is_all_motion, is_merge, keeps_order, scrolled, stands_for,
-  without_stale, pressed_by, released_by,
-}
+import ../events { Event }
+import ../terms { Target, View, clicks_in, is_all_motion, is_merge, scrolled, stands_for }
+import ./order { order_in_turn, order_of_both, order_of_itself }
 
 pub proof fn stands_for_itself(events: [Event]) { claim stands_for(events, events) }
 
@@ -99,52 +97,4 @@ proof fn motion_keeps_difference(a: View, b: View, events: [Event]) {
   claim if a.motion.newest == b.motion.newest { a2.motion.newest == b2.motion.newest }
 
   if events.size > 0 { motion_keeps_difference(a, b, events[..events.size - 1]) }
-}
-
-proof fn order_of_itself(events: [Event]) {
-  claim keeps_order(events, events)
-
-  if events.size > 0 { order_of_itself(events[..events.size - 1]) }
-}
-
-proof fn order_in_turn(a: [Event], b: [Event], c: [Event]) {
-  claim if keeps_order(a, b) and keeps_order(b, c) { keeps_order(a, c) }
-
-  if a.size > 0 and b.size > 0 and c.size > 0 {
-    order_in_turn(a, b, c[..c.size - 1])
-    order_in_turn(a, b[..b.size - 1], c[..c.size - 1])
-    order_in_turn(a[..a.size - 1], b[..b.size - 1], c[..c.size - 1])
-  }
-}
-
-proof fn order_of_both(a: [Event], all_a: [Event], b: [Event], all_b: [Event]) {
-  claim if keeps_order(a, all_a) and keeps_order(b, all_b) { keeps_order(a + b, all_a + all_b) }
-
-  if all_b.size > 0 {
-    earlier = all_b[..all_b.size - 1]
-    order_of_both(a, all_a, b, earlier)
-    if b.size > 0 { order_of_both(a, all_a, b[..b.size - 1], earlier) }
-  }
-}
-
-pub proof fn stale_keeps_order(events: [Event]) {
-  claim keeps_order(without_stale(events), events.map(event => abandoned(event)))
-
-  if events.last() is some(last) {
-    earlier = events[..events.size - 1]
-    stale_keeps_order(earlier)
-    kept = without_stale(earlier)
-    if released_by(last) is some(input)
-        and kept.find_where(event => pressed_by(event) == input) is some(at) {
-      order_without(kept, at)
-      order_in_turn(kept.without(at), kept, earlier.map(event => abandoned(event)))
-    }
-  }
-}
-
-proof fn order_without(events: [Event], at: Int) {
-  require 0 <= at < events.size
-  claim keeps_order(events.without(at), events)
-
-  order_of_itself(events[..at])
 }

@@ -1,18 +1,8 @@
 // Lemmas about `is_thinned`, which show that merging leaves no movement behind.
 
-import ./events { Event }
-import ./terms { Mover, has_moved, is_all_motion, is_click, is_movement, is_thinned, mover }
-
-// Whether the events are thinned, and all the movements since the last click are in `open`.
-pub spec fn is_tidy(closed: [Event], open: [Event]) -> Bool {
-  opaque
-
-  is_thinned(closed + open) and every who: Mover { who is :wheel or not has_moved(closed, who) }
-}
-
-// Whether this is a movement that could be merged with one of the events.
-pub spec fn has_twin(events: [Event], event: Event) -> Bool {
-  is_movement(event) and any other in events { mover(other) == mover(event) }
+import ../events { Event }
+import ../terms {
+  Mover, has_moved, has_twin, is_all_motion, is_click, is_movement, is_thinned, is_tidy, mover,
 }
 
 pub proof fn tidy_after_push(closed: [Event], open: [Event], event: Event) {
