@@ -9,8 +9,8 @@
 
 import ./events { Event }
 import ./lemmas/merges { merge_in_run, stands_for_between, stands_for_in_turn, stands_for_itself }
-import ./lemmas/thinning {
-  tidy_after_drain, tidy_after_merge, tidy_after_push, tidy_without_motion,
+import ./lemmas/outdated_moves {
+  run_after_drain, run_after_merge, run_after_push, run_without_motion,
 }
 import ./outcomes { Outcome }
 import ./packing { Packed, max_words }
@@ -19,7 +19,8 @@ import ./ring { Place, Ring }
 import ./run { Run }
 import ./stale
 import ./terms {
-  adds_just, has_twin, is_thinned, is_tidy, mover, stands_for, without_stale, words_in,
+  adds_just, has_no_outdated_move, has_twin, mover, only_run_can_merge, stands_for, without_stale,
+  words_in,
 }
 
 pub type Backlog {
@@ -36,7 +37,7 @@ pub type Backlog {
 pub fn Backlog.new(capacity: Size) -> Backlog {
   require capacity >= max_words
   claim result.ring.capacity() == capacity and result.ring.events.is_empty()
-  claim result.is_merged()
+  claim result.is_valid()
 
   Backlog { ring: Ring.new(capacity), run: Run.new(capacity) }
 }
@@ -52,11 +53,11 @@ pub inline fn Backlog.add(
   edit summary: Refusals,
 ) -> Outcome {
   proved require event.is_valid() and 0 <= keep_free <= 2 * @ring.capacity()
-  proved require @is_merged()
+  proved require @is_valid()
   claim result is :queued | :merged | :no_room
-  claim @is_merged() and @ring.capacity() == (old @ring).capacity()
+  claim @is_valid() and @ring.capacity() == (old @ring).capacity()
   claim if result is :no_room {
-    not @fits(event, keep_free) and is_thinned(@ring.events + [event.unpack()])
+    not @fits(event, keep_free) and has_no_outdated_move(@ring.events + [event.unpack()])
   }
 
   claim if result is :no_room or old @is_merging { @is_merging }
@@ -109,8 +110,8 @@ pub inline fn Backlog.add(
 
 // Moves as many of the oldest events as fit into `out`, and returns how many that was.
 pub fn Backlog.drain(edit self, edit out: [Event]) -> Size {
-  proved require @is_merged()
-  claim @is_merged() and result == min(out.size, old @ring.events.size)
+  proved require @is_valid()
+  claim @is_valid() and result == min(out.size, old @ring.events.size)
   claim out[..result] + @ring.events == old @ring.events
   claim @ring.used <= old @ring.used and @ring.capacity() == (old @ring).capacity()
 
@@ -124,7 +125,7 @@ pub fn Backlog.drain(edit self, edit out: [Event]) -> Size {
     size += 1
   }
 
-  proof if @is_merging { tidy_after_drain(before.events, start, size) }
+  proof if @is_merging { run_after_drain(before.events, start, size) }
   @run.keep_last(@ring.used, proof_only(max(size - start, 0)))
 
   // This is needed even if nothing was moved, since reservations alone can leave an event no room.
@@ -134,8 +135,8 @@ pub fn Backlog.drain(edit self, edit out: [Event]) -> Size {
 
 // Returns how many events it threw away.
 pub fn Backlog.discard_stale(edit self) -> Size {
-  proved require @is_merged()
-  claim @is_merged() and @ring.events == without_stale(old @ring.events)
+  proved require @is_valid()
+  claim @is_valid() and @ring.events == without_stale(old @ring.events)
   claim result == old @ring.events.size - @ring.events.size
   claim @ring.used <= old @ring.used and @ring.capacity() == (old @ring).capacity()
   claim if (old self).is_empty() { identical(self, old self) }
@@ -146,7 +147,7 @@ pub fn Backlog.discard_stale(edit self) -> Size {
 
   @run.clear()
   count = stale.discard(edit @ring)
-  proof tidy_without_motion(@ring.events)
+  proof run_without_motion(@ring.events)
   if @is_empty() { @is_merging = false }
   count
 }
@@ -154,7 +155,7 @@ pub fn Backlog.discard_stale(edit self) -> Size {
 // Takes each event from the front and adds it at the back, where it fits in the room that it left.
 fn Backlog.start_merging(edit self, edit summary: Refusals) {
   proved require not @is_merging
-  claim @is_merging and @is_merged() and stands_for(@ring.events, old @ring.events)
+  claim @is_merging and @is_valid() and stands_for(@ring.events, old @ring.events)
   claim @ring.used <= old @ring.used and @ring.capacity() == (old @ring).capacity()
   claim adds_just(old summary, summary, none, old @ring.events.size - @ring.events.size)
 
@@ -170,7 +171,7 @@ fn Backlog.start_merging(edit self, edit summary: Refusals) {
     invariant stands_for(@ring.events[left..] + @ring.events[..left], before.events)
 
     // No two of their movements could still be merged.
-    invariant @is_tidy_from(left)
+    invariant @only_run_can_merge_from(left)
     invariant adds_just(old summary, summary, none, before.events.size - @ring.events.size)
     decreases unvisited
 
@@ -199,10 +200,15 @@ fn Backlog.start_merging(edit self, edit summary: Refusals) {
 // Only the events from the one at `from` on have been merged so far.
 fn Backlog.add_or_merge(edit self, event: Packed, keep_free: Int, from: ProofOnly<Int>) -> Outcome {
   proved require @is_merging and event.is_valid() and 0 <= keep_free <= 2 * @ring.capacity()
-  proved require @is_tidy_from(from)
+  proved require @only_run_can_merge_from(from)
   claim result is :queued | :merged | :no_room
-  claim @is_merging and @is_tidy_from(from) and @ring.capacity() == (old @ring).capacity()
-  claim if result is :no_room { is_thinned(@ring.events[from..] + [event.unpack()]) }
+  claim @is_merging
+    and @only_run_can_merge_from(from)
+    and @ring.capacity() == (old @ring).capacity()
+  claim if result is :no_room {
+    has_no_outdated_move(@ring.events[from..] + [event.unpack()])
+  }
+
   claim @run_start() >= (old self).run_start()
   claim @ring.events[..(old self).run_start()] == (old @ring.events)[..(old self).run_start()]
   claim if (old self).fits(event, keep_free) { result is not :no_room }
@@ -239,14 +245,14 @@ fn Backlog.add_or_merge(edit self, event: Packed, keep_free: Int, from: ProofOnl
       @replace_at_end(entry, place, merged)
       proof {
         merge_in_run(before, start, place.index, event.unpack(), merged.unpack())
-        tidy_after_merge(closed, open, place.index - start, merged.unpack())
+        run_after_merge(closed, open, place.index - start, merged.unpack())
       }
 
       return :merged
     }
   }
 
-  proof tidy_after_push(closed, open, event.unpack())
+  proof run_after_push(closed, open, event.unpack())
   if not @fits(event, keep_free) { return :no_room }
 
   // A scroll that stays apart is now the newest one, which it wouldn't be if it had been refused.
@@ -311,13 +317,13 @@ inline fn Backlog.fits(self, event: Packed, keep_free: Int) -> Bool {
   @ring.used + event.size() + keep_free <= @ring.capacity()
 }
 
-// Whether, if it's merging, it has merged all the movements that it can.
-pub spec fn Backlog.is_merged(self) -> Bool { not @is_merging or @is_tidy_from(0) }
+// What holds between calls: while it's merging, it has merged all the movements that it can.
+pub spec fn Backlog.is_valid(self) -> Bool { not @is_merging or @only_run_can_merge_from(0) }
 
 // The number of events before the run.
 spec fn Backlog.run_start(self) -> Int { @ring.events.size - @run.events.size }
 
-spec fn Backlog.is_tidy_from(self, from: Int) -> Bool {
+spec fn Backlog.only_run_can_merge_from(self, from: Int) -> Bool {
   0 <= from <= @run_start() <= @ring.events.size
-    and is_tidy(@ring.events[from..@run_start()], @ring.events[@run_start()..])
+    and only_run_can_merge(@ring.events[from..@run_start()], @ring.events[@run_start()..])
 }

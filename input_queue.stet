@@ -14,8 +14,8 @@ import ./outcomes
 import ./packing { Packed, pack }
 import ./refusals
 import ./terms {
-  adds_just, finger_in, is_click, is_thinned, needed_by, pointer_in, pressed_by, released_by,
-  stands_for, without_stale, words_for, words_in,
+  adds_just, finger_in, is_click, has_no_outdated_move, needed_by, pointer_in, pressed_by,
+  released_by, stands_for, without_stale, words_for, words_in,
 }
 
 pub type Event = events.Event
@@ -48,7 +48,7 @@ pub type Queue {
   // The releases of all that's down fit in the ring.
   claim @backlog.ring.used + @held.reserved <= @backlog.ring.capacity()
   claim @held.capacity() == @backlog.ring.capacity()
-  claim @backlog.is_merged()
+  claim @backlog.is_valid()
   claim if @has_lost_press { @backlog.is_merging }
   // A button that's down has a place to be cancelled at.
   claim @pointer is not none or every button: Button { not @held.has(Control.button(button)) }
@@ -135,7 +135,7 @@ pub fn Queue.push(edit self, event: Event) -> ignorable Outcome {
   claim @has_lost_press == (before.has_lost_press or (is_press and result is :no_room))
 
   // Waving the mouse costs nothing: there's no refusal while a movement could be merged away.
-  claim if result is :no_room { is_thinned(@waiting() + [taken]) }
+  claim if result is :no_room { has_no_outdated_move(@waiting() + [taken]) }
 
   // Room is reserved for the releases that are owed, and for nothing else.
   spec newly_owed = if is_press { 1 } else if released_by(event) is not none { -1 } else { 0 }

@@ -26,12 +26,12 @@ pub type Session {
   summaries: ProofOnly<List<Refusals>> = proof_only([]),
 
   // Whether a press was lost for lack of room, with no drain since, and nothing discarded.
-  has_gap: ProofOnly<Bool> = proof_only(false),
+  has_lost_press: ProofOnly<Bool> = proof_only(false),
 }
   claim stands_for(@delivered + @queue.waiting(), @admitted)
   claim is_paired(clicks_in(@admitted))
-  claim @queue.has_lost_press == @has_gap
-  claim @queue.summary().presses >= if @has_gap { 1 } else { 0 }
+  claim @queue.has_lost_press == @has_lost_press
+  claim @queue.summary().presses >= if @has_lost_press { 1 } else { 0 }
   // Each event has been delivered or reported, or is waiting to be.
   claim @pushed.size + @cancels.size
     == @delivered.size + @reported() + @queue.waiting().size + missing_in(@queue.summary())
@@ -52,7 +52,7 @@ pub fn Session.new(bytes: Capacity) -> Session { Session { queue: Queue.new(byte
 
 pub fn Session.push(edit self, event: Event) {
   // No press gets in behind a lost one that the application doesn't know of.
-  claim if old @has_gap { presses_in(@admitted) == presses_in(old @admitted) }
+  claim if old @has_lost_press { presses_in(@admitted) == presses_in(old @admitted) }
 
   spec before = @queue.waiting()
   spec taken = @queue.reading_of(event)
@@ -73,7 +73,8 @@ pub fn Session.push(edit self, event: Event) {
   spec is_refused_press = outcome.is_refused() and pressed_by(event) is not none
   @tracked = proof_only(if is_refused_press { @tracked } else { @tracked + [event] })
   @admitted = proof_only(@admitted + added)
-  @has_gap = proof_only(@has_gap or (outcome is :no_room and pressed_by(taken) is not none))
+  @has_lost_press =
+    proof_only(@has_lost_press or (outcome is :no_room and pressed_by(taken) is not none))
 }
 
 pub fn Session.lose_focus(edit self, time: u32, modifiers: u8) {
@@ -130,7 +131,7 @@ pub fn Session.discard(edit self) {
   proof same_clicks_and_totals(@delivered + before, @admitted)
   @queue.discard_stale()
   @admitted = proof_only(@delivered + @queue.waiting())
-  @has_gap = proof_only(@has_gap and @queue.waiting().size == before.size)
+  @has_lost_press = proof_only(@has_lost_press and @queue.waiting().size == before.size)
   prove clicks_in(@queue.waiting()) == @queue.waiting()
   proof {
     stands_for_itself(@admitted)
@@ -147,12 +148,12 @@ pub fn Session.discard(edit self) {
 
 pub fn Session.drain(edit self, edit batch: Batch) {
   // The drain that lets presses in again says that one was lost.
-  claim if old @has_gap { batch.refused.presses > 0 }
+  claim if old @has_lost_press { batch.refused.presses > 0 }
 
   @queue.drain(edit batch)
   @delivered = proof_only(@delivered + batch.events())
   @summaries = proof_only(@summaries + [batch.refused])
-  @has_gap = proof_only(false)
+  @has_lost_press = proof_only(false)
 }
 
 // The application drains until the queue is empty. It can do so at any point in a session.

@@ -84,13 +84,13 @@ pub spec fn is_all_motion(events: [Event]) -> Bool {
   every event in events { mover(event) is not none }
 }
 
-// Whether the pointer and each finger have at most one movement between any two clicks, so that
-// merging movements would free no room.
-pub spec fn is_thinned(events: [Event]) -> Bool {
+// A movement is outdated if the same mover has a newer one, with no click between them. With none
+// of those, merging movements would free no room.
+pub spec fn has_no_outdated_move(events: [Event]) -> Bool {
   last = events.last() else return true
   earlier = events[..events.size - 1]
   if is_movement(last) and mover(last) is some(who) and has_moved(earlier, who) { return false }
-  is_thinned(earlier)
+  has_no_outdated_move(earlier)
 }
 
 // Whether the mover has an event after the last click.
@@ -99,11 +99,13 @@ pub spec fn has_moved(events: [Event], who: Mover) -> Bool {
   mover(last) == who or (not is_click(last) and has_moved(events[..events.size - 1], who))
 }
 
-// Whether the events are thinned, and all the movements since the last click are in `open`.
-pub spec fn is_tidy(closed: [Event], open: [Event]) -> Bool {
+// Whether no movement is outdated, and only those in the run could be outdated by a new one. The
+// run is `open`, and `closed` is all that comes before it.
+pub spec fn only_run_can_merge(closed: [Event], open: [Event]) -> Bool {
   opaque
 
-  is_thinned(closed + open) and every who: Mover { who is :wheel or not has_moved(closed, who) }
+  has_no_outdated_move(closed + open)
+    and every who: Mover { who is :wheel or not has_moved(closed, who) }
 }
 
 // Whether this is a movement that could be merged with one of the events.
