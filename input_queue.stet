@@ -2,6 +2,8 @@
 
 pub module
 
+part push_rules
+
 // A panic or a hang here would take the application's input down.
 must only panic explicitly
 must terminate
@@ -14,7 +16,7 @@ import ./outcomes
 import ./packing { Packed, pack }
 import ./refusals
 import ./terms {
-  adds_just, finger_in, is_click, has_no_outdated_move, needed_by, pointer_in, pressed_by,
+  adds_just, finger_in, has_no_outdated_move, is_click, needed_by, pointer_in, pressed_by,
   released_by, stands_for, without_stale, words_for, words_in,
 }
 
@@ -81,76 +83,17 @@ pub fn Queue.push(edit self, event: Event) -> ignorable Outcome {
   claim never panics except [refusals.record_refused, refusals.record_merged]
   claim terminates
 
-  spec before = old self
-  spec taken = before.reading_of(event)
-  spec is_admitted = result is :queued | :merged
-  spec is_press = pressed_by(taken) is not none
-
-  // The event joins the end of what's waiting, unless it's refused. Merging changes nothing that
-  // an application could tell, and a click is never merged.
-  claim stands_for(@waiting(), before.waiting() + if is_admitted { [taken] } else { [] })
-  claim if is_admitted and is_click(event) { result is :queued and @waiting().last() == taken }
-
-  // Only an admitted press puts something down. It stays down until its release, which is never
-  // refused.
-  claim every input: Input {
-    if released_by(event) == input {
-      not @is_down(input) and is_admitted == before.is_down(input)
-    } else {
-      @is_down(input) == (before.is_down(input) or (is_admitted and pressed_by(event) == input))
-    }
-  }
-
-  // What's down stays in the order of its presses.
-  claim @held.all()
-    == if is_admitted and pressed_by(taken) is some(input) {
-      before.held.all() + [Control.of(input)]
-    } else if released_by(event) is some(input) {
-      before.held.all().filter(other => other != Control.of(input))
-    } else {
-      before.held.all()
-    }
-
-  // Positions follow even what's refused, apart from a finger's press.
-  claim @pointer_position() == (pointer_in(event) else before.pointer_position())
-  claim every finger: Finger {
-    if not @is_down(:finger(finger)) {
-      @finger_position(finger) is none
-    } else if result is not :already_down and finger_in(event, finger) is some(at) {
-      @finger_position(finger) == at
-    } else {
-      @finger_position(finger) == before.finger_position(finger)
-    }
-  }
-
-  // Nothing is refused without a reason. A press needs room for its release, which is its own size.
-  claim (result is :not_down) == (needed_by(event) is some(input) and not before.is_down(input))
-  claim (result is :already_down) == (pressed_by(taken) is some(input) and before.is_down(input))
-  claim if result is :no_room and not (is_press and before.has_lost_press) {
-    before.free_words() <= @free_words() < words_for(event) * if is_press { 2 } else { 1 }
-  }
-
-  // Once a press is lost for lack of room, so is each one after it.
-  claim if is_press and before.has_lost_press { not is_admitted }
-  claim @has_lost_press == (before.has_lost_press or (is_press and result is :no_room))
-
-  // Waving the mouse costs nothing: there's no refusal while a movement could be merged away.
-  claim if result is :no_room { has_no_outdated_move(@waiting() + [taken]) }
-
-  // Room is reserved for the releases that are owed, and for nothing else.
-  spec newly_owed = if is_press { 1 } else if released_by(event) is not none { -1 } else { 0 }
-  claim @held.reserved
-    == before.held.reserved + if is_admitted { newly_owed * words_for(event) } else { 0 }
-  claim @backlog.ring.capacity() == before.backlog.ring.capacity()
-
-  // The summary counts the event if it's refused, and each one that's lost to merging.
-  spec unmerged = before.waiting().size + if is_admitted { 1 } else { 0 }
-  claim adds_just(
-    before.refused,
-    @refused,
-    if is_admitted { none } else { taken },
-    unmerged - @waiting().size,
-  )
+  // push_rules.stet defines these.
+  spec call = Push { before: old self, event, outcome: result }
+  claim call.joins_the_end(self)
+  claim call.tracks_what_is_down(self)
+  claim call.keeps_press_order(self)
+  claim call.tracks_positions(self)
+  claim call.refuses_only_for_a_reason(self)
+  claim call.holds_up_presses_after_a_lost_one(self)
+  claim call.merges_moves_before_refusing(self)
+  claim call.reserves_room_for_releases(self)
+  claim call.counts_what_is_lost(self)
 
   proof stands_for_itself(@waiting())
 
@@ -352,6 +295,15 @@ fn Queue.release(edit self, control: Control, event: Packed) -> Outcome {
   claim result == if (old @held).has(control) { :queued } else { :not_down }
   claim @waiting() == (old self).waiting() + if result is :queued { [event.unpack()] } else { [] }
   claim @refused == old @refused
+  claim @held.all() == (old @held).all().filter(other => other != control)
+  claim every other: Control {
+    @held.has(other) == (other != control and (old @held).has(other))
+  }
+
+  claim @held.reserved == old @held.reserved - if result is :queued { event.size() } else { 0 }
+  claim every finger: Finger {
+    control == Control.finger(finger) or @held.position(finger) == (old @held).position(finger)
+  }
 
   if not @held.remove(control) { return :not_down }
   @append(event)
