@@ -36,7 +36,6 @@ None.
 ## Other rules
 - A full ring refuses the new event, and never drops an older one. If that's a movement, the
   application's pointer position is stale until the next event that has one.
-- A summary goes to the next drain, even if events from before those refusals are still queued.
 - Scrolls that cancel out are delivered as a scroll of zero.
 - Movements merge whatever their modifiers are, and keep the newest one's.
 - A refused click doesn't keep movements apart, since the application never sees it.

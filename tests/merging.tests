@@ -107,6 +107,17 @@ test "a refused click doesn't keep movements apart" {
   expect window.batch.refused.total() == 2
 }
 
+test "4 KB holds 256 keystrokes with the mouse still, but 85 if it keeps moving" {
+  (motion, keystrokes) = each((moves(0), 256), (moves(3), 85))
+  var window = Window.new(4096)
+  for _ in 0..keystrokes {
+    window.admit(motion + [:key_down(1)] + motion + [:key_up(1)])
+  }
+
+  window.admit(motion)
+  window.send([:key_down(1)], :no_room)
+}
+
 test "a drag that merging makes into a tap is reported, and only once" {
   var window = Window.new(4096)
   drag = List.filled_by(300, n => Action.touch_move(1, at(150 - (149 - n).abs(), 0)))

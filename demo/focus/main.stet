@@ -1,4 +1,4 @@
-// A window loses focus during a drag. README.md shows this program.
+// A window loses focus during a drag.
 
 import input_queue { Batch, Event, Point, Queue }
 
