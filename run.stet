@@ -75,6 +75,7 @@ pub inline fn Run.replace_at_end(edit self, entry: Int, event: Packed) {
 
   spec before = @distances
   for later in entry + 1..@size {
+    // The entries after this one move down a place, one by one, and the rest are as they were.
     invariant every i in 0..entry { @distances[i] == before[i] }
     invariant every i in entry..later - 1 { @distances[i] == before[i + 1] + event.size() }
     invariant every i in later..@size { @distances[i] == before[i] }
